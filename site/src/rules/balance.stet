@@ -1,0 +1,67 @@
+// A balance is one way of weighting the three qualities.
+import ./fraction { Fraction, common_divisor }
+
+// The weights are percentages, so this is what they add up to.
+pub const whole = 100
+
+// This is far finer than any balance that the gallery needs, and keeps sums well inside an Int.
+const max_part = 1_000_000
+
+pub type Quality = Int where 0 <= it < 3
+pub type Part = Int where 0 <= it <= max_part
+pub type Percent = Int where 0 <= it <= whole
+
+// A balance is kept as a ratio, such as 2 : 1 : 4, because some contestants come first only at a
+// point that no decimal can name.
+pub data Balance { parts: [Part; 3] } where parts[0] + parts[1] + parts[2] > 0
+
+pub const even = Balance { parts: [1, 1, 1] }
+
+pub fn Balance.total(self) -> Int { @parts[0] + @parts[1] + @parts[2] }
+
+pub fn Balance.weight(self, quality: Quality) -> Fraction {
+  Fraction { numerator: whole * @parts[quality], denominator: @total() }
+}
+
+pub proof fn weights_add_up_to_100(balance: Balance) {
+  spec a = balance.weight(0)
+  spec b = balance.weight(1)
+  spec c = balance.weight(2)
+  claim a.denominator == b.denominator == c.denominator
+  claim a.numerator + b.numerator + c.numerator == 100 * a.denominator
+}
+
+// The same balance in its lowest terms, so that `==` can tell whether two are one point.
+pub fn Balance.reduced(self) -> Balance {
+  [a, b, c] = @parts
+  divisor = common_divisor(a, common_divisor(b, c))
+  Balance { parts: [a / divisor, b / divisor, c / divisor] }
+}
+
+// Sets one weight. The other two share the rest in whole percentages, as near as they can to the
+// proportion that they had.
+pub fn Balance.with_weight(self, quality: Quality, percent: Percent) -> Balance {
+  claim result.total() == 100 and result.parts[quality] == percent
+
+  (next, last) = ((quality + 1) % 3, (quality + 2) % 3)
+  (others, rest) = (@parts[next] + @parts[last], whole - percent)
+  for_next = if others == 0 { rest / 2 } else { (rest * @parts[next] + others / 2) / others }
+
+  var parts: [Part; 3] = [0; 3]
+  parts[quality] = percent
+  parts[next] = for_next
+  parts[last] = rest - for_next
+  Balance { parts }
+}
+
+// Every balance whose parts add up to `total`.
+pub fn all_with_total(total: Part) -> List<Balance> {
+  require total > 0
+
+  var found = List<Balance>()
+  for a in 0..=total {
+    for b in 0..=total - a { found.push(Balance { parts: [a, b, total - a - b] }) }
+  }
+
+  found
+}

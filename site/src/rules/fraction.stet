@@ -1,0 +1,34 @@
+// Exact numbers, and how the page writes them. No weight or score is ever rounded for show, so two
+// of them read the same only if they are the same.
+
+pub data Fraction { numerator: Int, denominator: Int } where numerator >= 0 and denominator > 0
+
+pub fn Fraction.to_float(self) -> F64 { F64(@numerator) / F64(@denominator) }
+
+// Writes a decimal if three places are enough, and otherwise a mixed number, such as "6 2/7".
+pub fn Fraction.exact(self) -> Text {
+  (units, rest) = (@numerator / @denominator, @numerator % @denominator)
+  if rest == 0 { return "{units}" }
+  for places in 1..=3 {
+    scaled = rest * 10.pow(places)
+    if scaled % @denominator == 0 { return "{units}.{(scaled / @denominator).zero_pad(places)}" }
+  }
+
+  divisor = common_divisor(rest, @denominator)
+  mixed_number(units, rest / divisor, @denominator / divisor)
+}
+
+fn mixed_number(units: Int, above: Int, below: Int) -> Text {
+  if below == 3 {
+    thirds = if above == 1 { "⅓" } else { "⅔" }
+    return if units == 0 { thirds } else { "{units}{thirds}" }
+  }
+
+  if units == 0 { "{above}/{below}" } else { "{units} {above}/{below}" }
+}
+
+pub fn common_divisor(a: Int, b: Int) -> Int {
+  var divisor = a, rest = b
+  while rest != 0 { (divisor, rest) = (rest, divisor % rest) }
+  divisor
+}
