@@ -1,0 +1,57 @@
+// Convex polygons on the screen. These use floating point, so they never decide who is ahead.
+
+pub data Point { x: F64 = 0.0, y: F64 = 0.0 }
+pub Point is vector
+
+pub fn Point.distance_to(self, other: Point) -> F64 { (@x - other.x).hypot(@y - other.y) }
+
+pub type Polygon { pub readonly points: List<Point> }
+
+// The corners may be in any order.
+pub fn Polygon.new(corners: [Point]) -> Polygon {
+  require not corners.is_empty()
+
+  middle = average(corners)
+  Polygon { points: corners.sorted_by(point => (point.y - middle.y).atan2(point.x - middle.x)) }
+}
+
+fn average(points: [Point]) -> Point {
+  Point { x: points.sum(point => point.x), y: points.sum(point => point.y) } / F64(points.size)
+}
+
+fn triangle_area(a: Point, b: Point, c: Point) -> F64 {
+  ((b.x - a.x) * (c.y - a.y) - (c.x - a.x) * (b.y - a.y)).abs() / 2.0
+}
+
+// One corner is just a point, and two are just a line.
+pub fn Polygon.has_area(self) -> Bool { @points.size >= 3 }
+
+pub fn Polygon.edges(self) -> List<(Point, Point)> {
+  List.filled_by(@points.size, i => (@points[i], @points[(i + 1) % @points.size]))
+}
+
+pub fn Polygon.area(self) -> F64 {
+  @edges().sum(((from, to)) => triangle_area(@points[0], from, to))
+}
+
+// The center of gravity.
+pub fn Polygon.center(self) -> Point {
+  if not @has_area() { return average(@points) }
+
+  var moment = Point {}
+  for (from, to) in @edges() {
+    moment += average([@points[0], from, to]) * triangle_area(@points[0], from, to)
+  }
+
+  moment / @area()
+}
+
+// How far the center is from the nearest edge.
+pub fn Polygon.clearance(self) -> F64 {
+  if not @has_area() { return 0.0 }
+
+  center = @center()
+  heights =
+    @edges().map(((from, to)) => 2.0 * triangle_area(center, from, to) / from.distance_to(to))
+  heights.min() else 0.0
+}

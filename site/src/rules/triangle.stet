@@ -1,0 +1,27 @@
+// Where each balance is in the drawing of the triangle. The nearer it is to a quality's corner, the
+// more that quality counts.
+import ./balance { Balance, whole }
+import ./polygon { Point, Polygon }
+
+const side = 500.0
+const height = 433.0
+
+// The first quality is at the top, the second on the left and the third on the right.
+pub fn position(at: Balance) -> Point {
+  (top, right) = (F64(at.parts[0]) / F64(at.total()), F64(at.parts[2]) / F64(at.total()))
+  Point { x: side * (right + top / 2.0), y: height * (1.0 - top) }
+}
+
+// The balance in whole percentages at this point, or on the edge if the point is outside.
+pub fn balance_at(point: Point) -> Balance {
+  claim result.total() == 100
+
+  top = (F64(whole) * (1.0 - point.y / height)).round().to_int_clamped(0, whole)
+  right = (F64(whole) * point.x / side - F64(top) / 2.0).round().to_int_clamped(0, whole - top)
+  Balance { parts: [top, whole - top - right, right] }
+}
+
+pub fn outline(corners: [Balance]) -> Polygon { Polygon(corners.map(position)) }
+
+// How much of the triangle this covers, as a percentage.
+pub fn share(shape: Polygon) -> F64 { 100.0 * shape.area() / (side * height / 2.0) }
