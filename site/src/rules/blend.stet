@@ -1,0 +1,101 @@
+// Someone can be kept from first place although no one rival beats them on all three qualities. The
+// evidence is then a blend: an imaginary contestant, mixed from real ones, who does.
+import ./balance { Balance, Quality }
+import ./fraction { Fraction }
+import ./ranking { Marks, points, score }
+import ./territory
+
+// The recipe says how many parts of each rival go in. One who gets none isn't a member.
+pub data Blend { rivals: [Size; 3], recipe: Balance }
+
+pub fn Blend.members(self) -> List<Size> {
+  [0, 1, 2].filter(i => @recipe.parts[i] > 0).map(i => @rivals[i])
+}
+
+// The blend's mark for a quality is the weighted average of its members' marks.
+pub fn Blend.mark(self, quality: Quality, field: [Marks]) -> Fraction {
+  [a, b, c] = @rivals
+  score([field[a][quality], field[b][quality], field[c][quality]], @recipe)
+}
+
+fn Blend.beats_on(self, quality: Quality, marks: Marks, field: [Marks]) -> Bool {
+  mark = @mark(quality, field)
+  mark.numerator > marks[quality] * mark.denominator
+}
+
+pub fn Blend.beats(self, marks: Marks, field: [Marks]) -> Bool {
+  if @rivals.any(rival => rival >= field.size) { return false }
+  @beats_on(0, marks, field) and @beats_on(1, marks, field) and @beats_on(2, marks, field)
+}
+
+// An average can't be above all that went into it, so at any balance one of the members is ahead.
+pub proof fn a_member_is_ahead(blend: Blend, marks: Marks, field: [Marks], at: Balance) {
+  require blend.beats(marks, field)
+  claim any member in blend.members() { points(field[member], at) > points(marks, at) }
+
+  // Blending and then scoring gives the same answer as scoring and then blending.
+  spec blended = blend.mark(0, field).numerator * at.parts[0]
+    + blend.mark(1, field).numerator * at.parts[1]
+    + blend.mark(2, field).numerator * at.parts[2]
+  prove blended > points(marks, at) * blend.recipe.total()
+  prove blended
+    == points(field[blend.rivals[0]], at) * blend.recipe.parts[0]
+      + points(field[blend.rivals[1]], at) * blend.recipe.parts[1]
+      + points(field[blend.rivals[2]], at) * blend.recipe.parts[2]
+  prove any i in 0..3 {
+    blend.recipe.parts[i] > 0 and points(field[blend.rivals[i]], at) > points(marks, at)
+  }
+}
+
+// Finds a blend that beats these marks on all three qualities, and has as few members as it can. It
+// needs a field of three or more.
+pub fn find(marks: Marks, field: [Marks]) -> Blend? {
+  claim if result is some(blend) { blend.beats(marks, field) }
+
+  var found = List<Blend>()
+  for rivals in trios(field.size) {
+    for recipe in promising_recipes(rivals, marks, field) {
+      blend = Blend { rivals, recipe }
+      if blend.beats(marks, field) { found.push(blend) }
+    }
+  }
+
+  simplified(try found.min_by(blend => (blend.members().size, blend.recipe.total())), marks, field)
+}
+
+fn trios(count: Size) -> List<[Size; 3]> {
+  var found = List<[Size; 3]>()
+  for a in 0..count {
+    for b in a + 1..count {
+      for c in b + 1..count { found.push([a, b, c]) }
+    }
+  }
+
+  found
+}
+
+// The best recipe makes the least of its three leads as large as it can be. That's always at a
+// crossing of the lines along which two of the leads are equal, or a rival is left out.
+fn promising_recipes(rivals: [Size; 3], marks: Marks, field: [Marks]) -> List<Balance> {
+  var lines = List<territory.Line>()
+  for (p, q) in [(0, 1), (1, 2), (2, 0)] {
+    gaps = rivals.map(who => (field[who][p] - marks[p]) - (field[who][q] - marks[q]))
+    lines.push([gaps[0], gaps[1], gaps[2]])
+  }
+
+  territory.crossings(lines)
+}
+
+// People can picture "2 parts to 1" more easily than "13 parts to 7".
+fn simplified(blend: Blend, marks: Marks, field: [Marks]) -> Blend {
+  claim if blend.beats(marks, field) { result.beats(marks, field) }
+
+  for total in 1..=12 {
+    for recipe in balance.all_with_total(total) {
+      simpler = Blend { ..blend, recipe }
+      if simpler.members() == blend.members() and simpler.beats(marks, field) { return simpler }
+    }
+  }
+
+  blend
+}
