@@ -1,0 +1,98 @@
+// What the gallery says when it's asked to flatter a contestant.
+import ./balance { Balance, Quality }
+import ./blend { Blend }
+import ./ranking { Mark, Marks, is_first, points }
+import ./territory
+import ./triangle
+
+pub type Verdict =
+  | flattered(at: Balance)
+  | outclassed(by_each_of: List<Size>)
+  | outflanked(by_one_of: Blend)
+
+// The rivals who keep the contestant from first place.
+pub fn Verdict.blockers(self) -> List<Size> {
+  match self {
+    :flattered(_) => []
+    :outclassed(rivals) => rivals
+    :outflanked(mixture) => mixture.members()
+  }
+}
+
+pub fn judge(marks: Marks, field: [Marks]) -> Verdict {
+  // The offered balance really puts the contestant first, or level for first.
+  claim if result is :flattered(at) {
+    every rival in field { points(marks, at) >= points(rival, at) }
+  }
+
+  // Nobody is turned away who could be helped: at every balance, a rival who's blamed is ahead.
+  claim if result is not :flattered(_) {
+    every at: Balance {
+      any who in result.blockers() { points(field[who], at) > points(marks, at) }
+    }
+  }
+
+  better = betters(marks, field)
+  if not better.is_empty() { return :outclassed(better) }
+  if flattering_balance(marks, field) is some(at) { return :flattered(at) }
+
+  // By the minimax theorem, whoever has no flattering balance is beaten by some blend.
+  mixture = blend.find(marks, field) else panic("there's neither a balance nor a blend")
+  prove every at: Balance {
+    any who in mixture.members() { points(field[who], at) > points(marks, at) }
+  } by {
+    blend.a_member_is_ahead(mixture, marks, field, at)
+  }
+
+  :outflanked(mixture)
+}
+
+// The rivals who have a higher mark for all three qualities.
+fn betters(marks: Marks, field: [Marks]) -> List<Size> {
+  var found = List<Size>()
+  for who, rival in field {
+    if rival[0] > marks[0] and rival[1] > marks[1] and rival[2] > marks[2] { found.push(who) }
+  }
+
+  found
+}
+
+// Picks a balance near the middle of the territory, at which first place is shared with as few
+// rivals as it can be. It's in whole percentages if any will do.
+fn flattering_balance(marks: Marks, field: [Marks]) -> Balance? {
+  claim if result is some(at) { is_first(marks, field, at) }
+
+  corners = territory.corners(marks, field)
+  if corners.is_empty() { return none }
+
+  inside = mixture_of(corners)
+  fewest = level_with(marks, field, inside)
+  center = triangle.outline(corners).center()
+  round = balance.all_with_total(balance.whole)
+    .filter(at => is_first(marks, field, at) and level_with(marks, field, at) == fewest)
+    .min_by(at => triangle.position(at).distance_to(center))
+  offer = round else inside
+  if is_first(marks, field, offer) { offer } else { none }
+}
+
+// A point that has some of every corner in it, and so is on no border that can be avoided.
+fn mixture_of(corners: [Balance]) -> Balance {
+  var parts: [balance.Part; 3] = [0; 3]
+  for quality in 0..3 {
+    parts[quality] = corners.sum(corner => corner.parts[quality])
+  }
+
+  Balance { parts }.reduced()
+}
+
+fn level_with(marks: Marks, field: [Marks], at: Balance) -> Size {
+  field.count(rival => points(rival, at) == points(marks, at))
+}
+
+// The lowest mark for one quality that would give some territory to a contestant who has none.
+// There's always one, since the top mark is at least level in that quality's corner.
+pub fn mark_needed(marks: Marks, quality: Quality, field: [Marks]) -> Mark {
+  var raised = marks
+  while territory.corners(raised, field).is_empty() { raised[quality] += 1 }
+  raised[quality]
+}

@@ -1,0 +1,63 @@
+const specialists: List<Marks> = [[9, 0, 0], [0, 9, 0], [0, 0, 9]]
+
+fn among_specialists(marks: Marks) -> Verdict { judge(marks, specialists + [marks]) }
+
+test "a specialist is offered the middle of their territory" {
+  expect judge(specialists[0], specialists)
+    is :flattered(Balance { parts: [61 | 62, 19 | 20, 19 | 20] })
+}
+
+test "someone who is level at only one point is offered just that point" {
+  expect among_specialists([3, 3, 3]) == :flattered(balance.even)
+
+  field: List<Marks> = [[8, 0, 0], [0, 4, 0], [0, 0, 2], [2, 1, 1]]
+  expect judge(field[3], field) == :flattered(Balance { parts: [1, 2, 4] })
+}
+
+test "everyone who is better on all three qualities is named, and nobody who is only level" {
+  expect judge([4, 4, 4], [[5, 5, 5], [4, 9, 9], [4, 4, 4], [9, 5, 6]]) == :outclassed([0, 3])
+}
+
+test "rivals can shut someone out between them" {
+  expect among_specialists([3, 3, 2]) is :outflanked(_)
+  expect among_specialists([3, 3, 2]).blockers() == [0, 1, 2]
+}
+
+test "the mark that's needed is the least that draws level somewhere" {
+  expect [0, 1, 2].map(quality => mark_needed([1, 2, 3], quality, specialists)) == [4, 5, 6]
+  expect mark_needed([0, 0, 0], 1, [[10, 10, 10]]) == 10
+}
+
+fn check_verdicts(field: [Marks]) {
+  for marks in field {
+    corners = territory.corners(marks, field)
+    verdict = judge(marks, field)
+    expect (verdict is :flattered(_)) == not corners.is_empty()
+
+    // Anyone who has a pane is offered a win outright, apart from their twins.
+    if verdict is :flattered(at) and corners.size >= 3 {
+      expect ranking.leaders(field, at).all(who => field[who] == marks)
+    }
+
+    // No member of a blend is blamed needlessly.
+    if verdict is :outflanked(_) {
+      for excused in verdict.blockers() {
+        others = verdict.blockers().filter(who => who != excused).map(who => field[who])
+        expect not territory.corners(marks, others).is_empty()
+      }
+    }
+  }
+}
+
+test "there's always a verdict" (field: [Marks; 4]) { check_verdicts(field) }
+
+// When everyone's marks have about the same sum, few are outclassed, and many need a blend.
+test "there's always a verdict in a close contest" (drawn: [(Mark, Mark, Bool); 12]) {
+  set_time_limit(120s)
+  var field = List<Marks>()
+  for (a, b, is_stronger) in drawn {
+    field.push([a, b, ((if is_stronger { 16 } else { 15 }) - a - b).clamp(0, 10)])
+  }
+
+  check_verdicts(field)
+}
