@@ -1,0 +1,77 @@
+// What friends are arguing about: three qualities, and the contestants with their marks.
+import unicode
+import ./balance { Quality }
+import ./ranking { Marks }
+
+// Each contestant has a color of glass to themselves, which also identifies them.
+pub table Glass | color: Literal {
+  amethyst      | "#9d5ce0"
+  sapphire      | "#3577e6"
+  amber         | "#f0b020"
+  ruby          | "#dc3048"
+  emerald       | "#1fa860"
+  rose          | "#f47fb4"
+  turquoise     | "#1cbfc4"
+  tangerine     | "#f2742a"
+  lime          | "#a5cc3a"
+  sky           | "#93ccf7"
+  plum          | "#b02c92"
+  pearl         | "#ddd0b8"
+}
+
+pub const max_contestants = 12
+pub const likeness_count = 12
+
+// A field limits a name to this many UTF-16 units, each of which takes up to three bytes.
+pub const max_name_length = 32
+pub type Name = Text where it.size <= 3 * max_name_length
+
+pub table Subject | label: Str {
+  people          | "People"
+  pets            | "Pets"
+  towns           | "Towns"
+}
+
+// Which of the subject's pictures a contestant has.
+pub type Likeness = Int where 0 <= it < likeness_count
+
+pub data Contestant { key glass: Glass, name: Name, likeness: Likeness, marks: Marks }
+
+pub fn Contestant.label(self) -> Text { or_else(@name, "Contestant {Int(@glass) + 1}") }
+
+pub data Contest {
+  title: Name,
+  subject: Subject,
+  qualities: [Name; 3],
+  contestants: List<Contestant>,
+}
+  where 1 <= contestants.size <= max_contestants and every later in 0..contestants.size {
+    every earlier in 0..later { contestants[earlier].glass != contestants[later].glass }
+  }
+
+pub fn Contest.label(self) -> Text { or_else(@title, "Untitled contest") }
+
+pub fn Contest.quality(self, quality: Quality) -> Text {
+  or_else(@qualities[quality], "Quality {quality + 1}")
+}
+
+pub fn Contest.field(self) -> List<Marks> { @contestants.map(contestant => contestant.marks) }
+
+// Lists some contestants in a sentence, as in "Ada, Bo and Cy".
+pub fn Contest.names(self, which: [Size]) -> Text {
+  listed(which.map(who => @contestants[who].label()))
+}
+
+pub fn listed(items: [Text]) -> Text {
+  if items.size <= 1 { return items.join("") }
+  "{items[..items.size - 1].join(", ")} and {items[items.size - 1]}"
+}
+
+// A name is blank while it's being retyped, and may be left that way.
+fn or_else(name: Str, stand_in: Str) -> Text {
+  if unicode.trim(name).is_empty() { stand_in } else { unicode.trim(name) }
+}
+
+expect listed(["Ada"]) == "Ada"
+expect listed(["Ada", "Bo", "Cy"]) == "Ada, Bo and Cy"
+expect or_else(" ", "Nobody") == "Nobody"
