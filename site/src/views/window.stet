@@ -1,0 +1,73 @@
+// The stained-glass triangle, which has every balance in the color of its winner.
+import ../rules/glazing { Pane }
+import ../rules/polygon { Point, Polygon }
+import ../state/library
+
+// The drawing is larger than the triangle, to leave room for its frame and its labels.
+const origin = Point { x: -45.0, y: -76.0 }
+const extent = Point { x: 590.0, y: 570.0 }
+
+fn path_of(shape: Polygon) -> Text {
+  "M{shape.points.map(point => "{point.x.to_fixed(1)},{point.y.to_fixed(1)}").join(" ")}Z"
+}
+
+fn color_of(who: Size) -> Literal { library.contest.contestants[who].glass.color }
+
+pub view StainedGlass() {
+  live panes = glazing.panes(library.field)
+
+  <svg
+    class="window"
+    viewBox="{origin.x} {origin.y} {extent.x} {extent.y}"
+    role="img"
+    aria-label="A triangle of every balance, colored by who comes first"
+  >
+    <Surround/>
+    for i, pane in @panes key i {
+      <g class="pane" data-owners={library.contest.names(pane.owners)}>
+        <title>{library.contest.names(pane.owners)}</title>
+        if pane.is_sliver() { <Seam pane={pane}/> } else { <Glass pane={pane}/> }
+      </g>
+    }
+  </svg>
+}
+
+view Surround() {
+  <defs>
+    <radialGradient id="daylight" r="0.62">
+      <stop offset="0" stop-color="#fff8dc" stop-opacity="0.6"/>
+      <stop offset="0.55" stop-color="#fff8dc" stop-opacity="0.06"/>
+      <stop offset="1" stop-color="#10061a" stop-opacity="0.3"/>
+    </radialGradient>
+  </defs>
+  <path class="stone" d="M250,-36 531,451 -31,451Z"/>
+  <path class="studs" d="M250,-20 517.3,443 -17.3,443Z"/>
+  <text class="corner" x="250" y="-50" text-anchor="middle">{library.contest.quality(0)}</text>
+  <text class="corner" x="-32" y="482">{library.contest.quality(1)}</text>
+  <text class="corner" x="532" y="482" text-anchor="end">{library.contest.quality(2)}</text>
+}
+
+view Glass(pane: Pane) {
+  for i, shard in pane.shards() key i {
+    // Hand-made glass is uneven, so neighboring shards let through different amounts of light.
+    brightness = 0.72 + 0.04 * F64((i * 5 + i / 3) % 8)
+    <path
+      class="shard"
+      d={path_of(shard.shape)}
+      fill={color_of(shard.owner)}
+      fill-opacity={brightness}
+    />
+  }
+  <path class="leading" d={path_of(pane.shape)} fill="url(#daylight)"/>
+}
+
+// A sliver is drawn as a thread or a bead, with a layer for each owner.
+view Seam(pane: Pane) {
+  width = if pane.shape.points.size == 1 { 20.0 } else { 8.0 }
+
+  <path class="seam" d={path_of(pane.shape)} stroke="#fff6dd" stroke-width={width + 4.0}/>
+  for layer, who in pane.owners key who {
+    thinner = width * (1.0 - F64(layer) / F64(pane.owners.size))
+    <path class="seam" d={path_of(pane.shape)} stroke={color_of(who)} stroke-width={thinner}/>
+  }
+}
