@@ -1,4 +1,5 @@
 import ./state/library
+import ./views/sliders { Sliders }
 import ./views/window { StainedGlass }
 
 view Page() {
@@ -12,6 +13,7 @@ view Page() {
     <main>
       <section class="weighing" aria-label="The balance">
         <StainedGlass/>
+        <Sliders/>
       </section>
       <section class="exhibit">
         <header><h2>{library.contest.label()}</h2></header>

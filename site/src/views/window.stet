@@ -1,7 +1,9 @@
 // The stained-glass triangle, which has every balance in the color of its winner.
 import ../rules/glazing { Pane }
 import ../rules/polygon { Point, Polygon }
+import ../rules/triangle
 import ../state/library
+import ../state/viewing
 
 // The drawing is larger than the triangle, to leave room for its frame and its labels.
 const origin = Point { x: -45.0, y: -76.0 }
@@ -15,21 +17,58 @@ fn color_of(who: Size) -> Literal { library.contest.contestants[who].glass.color
 
 pub view StainedGlass() {
   live panes = glazing.panes(library.field)
+  var dragging_pointer: Int? = none
+
+  fn follow(event: PointerEvent) {
+    if @dragging_pointer != event.id { return }
+    point = origin + Point { x: event.x, y: event.y } * (extent.x / event.width)
+    viewing.move_to(triangle.balance_at(point))
+  }
+
+  fn grab(event: PointerEvent) {
+    if event.button != 0 { return }
+    @dragging_pointer = event.id
+    follow(event)
+  }
+
+  fn release(event: PointerEvent) {
+    if @dragging_pointer == event.id { @dragging_pointer = none }
+  }
 
   <svg
     class="window"
     viewBox="{origin.x} {origin.y} {extent.x} {extent.y}"
     role="img"
     aria-label="A triangle of every balance, colored by who comes first"
+    class.held={@dragging_pointer is not none}
+    on.pointerdown={grab(event)}
+    on.pointermove={follow(event)}
+    on.pointerup={release(event)}
+    on.pointercancel={release(event)}
   >
     <Surround/>
     for i, pane in @panes key i {
-      <g class="pane" data-owners={library.contest.names(pane.owners)}>
+      <g
+        class="pane"
+        class.lit={viewing.leaders.has(pane.owners[0])}
+        data-owners={library.contest.names(pane.owners)}
+      >
         <title>{library.contest.names(pane.owners)}</title>
         if pane.is_sliver() { <Seam pane={pane}/> } else { <Glass pane={pane}/> }
       </g>
     }
+    <Ring/>
   </svg>
+}
+
+view Ring() {
+  live at = triangle.position(viewing.weights)
+
+  <g class="ring" transform="translate({@at.x.to_fixed(1)} {@at.y.to_fixed(1)})">
+    <circle class="rim" r="32"/>
+    <path class="sight" d="M0,-39v12 M0,39v-12 M-39,0h12 M39,0h-12"/>
+    <circle class="spot" r="2.6"/>
+  </g>
 }
 
 view Surround() {

@@ -1,0 +1,12 @@
+// Steps and questions that the page's tests share.
+import test_tabs { BrowserTab, css }
+
+pub fn weights(tab: BrowserTab) -> List<Text> { tab.texts(css(".weight")) }
+
+// Where the balance with these percentages at the top and on the right is, in the window's drawing.
+pub fn spot(top: F64, right: F64) -> (F64, F64) { (5.0 * right + 2.5 * top, 4.33 * (100.0 - top)) }
+
+pub fn point_at(tab: BrowserTab, top: F64, right: F64) {
+  (x, y) = spot(top, right)
+  tab.point_at(css(".window"), x, y)
+}
