@@ -16,3 +16,5 @@
 .ring .rim { fill: #ffffff14; stroke: #fff3cf; stroke-width: 4 }
 .ring .sight { stroke: #fff3cf; stroke-width: 3; stroke-linecap: round }
 .ring .spot { fill: #fff; stroke: #1a1220; stroke-width: 1.2 }
+
+.medallion > circle { fill: none; stroke: #1a1220; stroke-width: 6 }

@@ -1,4 +1,5 @@
 // The stained-glass triangle, which has every balance in the color of its winner.
+import ../portraits/portrait
 import ../rules/glazing { Pane }
 import ../rules/polygon { Point, Polygon }
 import ../rules/triangle
@@ -78,6 +79,7 @@ view Surround() {
       <stop offset="0.55" stop-color="#fff8dc" stop-opacity="0.06"/>
       <stop offset="1" stop-color="#10061a" stop-opacity="0.3"/>
     </radialGradient>
+    <clipPath id="roundel"><circle cy="56" r="50"/></clipPath>
   </defs>
   <path class="stone" d="M250,-36 531,451 -31,451Z"/>
   <path class="studs" d="M250,-20 517.3,443 -17.3,443Z"/>
@@ -98,6 +100,34 @@ view Glass(pane: Pane) {
     />
   }
   <path class="leading" d={path_of(pane.shape)} fill="url(#daylight)"/>
+  <Medallions pane={pane}/>
+}
+
+// The owners' faces, side by side, if there's room to make them out.
+view Medallions(pane: Pane) {
+  count = F64(pane.owners.size)
+  radius = min(30.0, (pane.shape.clearance() - 5.0) / count)
+
+  if radius < 8.0 { return }
+
+  center = pane.shape.center()
+
+  for i, who in pane.owners key who {
+    x = center.x + radius * (2.0 * F64(i) + 1.0 - count)
+    <g
+      class="medallion"
+      transform="translate({x} {center.y}) scale({radius / 50.0}) translate(0 -56)"
+    >
+      <g clip-path="url(#roundel)">
+        <portrait.Canvas
+          subject={library.contest.subject}
+          sitter={library.contest.contestants[who]}
+          mood={if viewing.leaders.has(who) { :beaming } else { :hopeful }}
+        />
+      </g>
+      <circle cy="56" r="50"/>
+    </g>
+  }
 }
 
 // A sliver is drawn as a thread or a bead, with a layer for each owner.

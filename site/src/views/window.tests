@@ -52,3 +52,9 @@ test "the latest finger has the ring, and a canceled touch lets it go" {
   tab.cancel_touch()
   expect tab.count(css(".held")) == 0
 }
+
+test "each pane has its owner's face, which beams while they lead" {
+  tab = open_tab("/")
+  expect tab.count(css(".medallion")) == 7
+  expect tab.attribute(css(".pane:has([data-mood=beaming])"), "data-owners") == "Dame Prudence"
+}

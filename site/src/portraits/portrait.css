@@ -1,0 +1,1 @@
+.portrait { display: block; width: 100%; height: auto }
