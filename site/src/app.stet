@@ -1,5 +1,6 @@
 import ./state/library
 import ./views/sliders { Sliders }
+import ./views/wall { PortraitWall }
 import ./views/window { StainedGlass }
 
 view Page() {
@@ -17,6 +18,7 @@ view Page() {
       </section>
       <section class="exhibit">
         <header><h2>{library.contest.label()}</h2></header>
+        <PortraitWall/>
       </section>
     </main>
   </div>

@@ -10,3 +10,11 @@ pub fn point_at(tab: BrowserTab, top: F64, right: F64) {
   (x, y) = spot(top, right)
   tab.point_at(css(".window"), x, y)
 }
+
+pub fn sitter(name: Str, part: Str = "") -> Text { css(".sitter[data-name='{name}'] {part}") }
+
+pub fn standing(tab: BrowserTab, name: Str) -> Text {
+  tab.texts(sitter(name, part: ".standing")).join("|")
+}
+
+pub fn crowned(tab: BrowserTab) -> List<Text> { tab.texts(css(".sitter:has(.crown) .name")) }

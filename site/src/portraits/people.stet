@@ -10,7 +10,7 @@ const brown: Literal = "#b87a50"
 const deep: Literal = "#96603f"
 
 pub const all: List<Painting> = [
-  lady(), prince(), baron(), dame(), captain(), contessa(), vizier(), knight(), poet(), princess(),
+  lady(), prince(), baron(), dame(), captain(), contessa(), raja(), knight(), poet(), princess(),
   jester(), painter(),
 ]
 
@@ -131,7 +131,7 @@ fn contessa() -> Painting {
   Painting { title: "Contessa", strokes }
 }
 
-fn vizier() -> Painting {
+fn raja() -> Painting {
   strokes = shoulders(olive, "#14505e")
     + [pair(line(gold, 3.0, "M17,92 Q9,108 4,127"))]
     + head(olive)
@@ -142,7 +142,7 @@ fn vizier() -> Painting {
       shape("#e8563f", "M0,32 Q-8,16 5,5 Q8,20 0,32Z"),
       shape(gold, oval(0, 35, 4, 5)),
     ]
-  Painting { title: "Vizier", strokes }
+  Painting { title: "Raja", strokes }
 }
 
 fn knight() -> Painting {

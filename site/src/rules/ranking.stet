@@ -37,6 +37,19 @@ pub fn leaders(field: [Marks], at: Balance) -> List<Size> {
 
 pub data Standing { who: Size, score: Fraction, place: Int, is_tied: Bool }
 
+pub fn Standing.label(self) -> Text {
+  ordinal = "{@place}{ordinal_suffix(@place)}"
+  if @is_tied { "Tied {ordinal}" } else { ordinal }
+}
+
+// A contest is too small to have a 21st.
+table ordinal_suffix(place: Int) -> Str {
+  1    => "st"
+  2    => "nd"
+  3    => "rd"
+  else => "th"
+}
+
 // Those who are level share a place, and the places after them are skipped, as in 1, 2, 2, 4.
 pub fn standing_of(who: Size, field: [Marks], at: Balance) -> Standing {
   require who < field.size

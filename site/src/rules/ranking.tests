@@ -15,3 +15,8 @@ test "a tie at sevenths is found, and so is a lead of a millionth" {
 }
 
 expect standings([], balance.even).is_empty()
+
+test "a shared place is marked" {
+  expect standings(field, balance.even).map(it => it.label())
+    == ["1st", "Tied 2nd", "Tied 2nd", "4th"]
+}

@@ -20,7 +20,7 @@ pub const suitors = Contest {
     ("Dame Prudence", [7, 6, 6]),
     ("Captain Dash", [8, 8, 2]),
     ("Contessa Luxe", [2, 8, 8]),
-    ("Vizier Sly", [8, 1, 8]),
+    ("Raja Riddle", [8, 1, 8]),
     ("Sir Middling", [4, 6, 6]),
     ("Lord Dreary", [5, 3, 2]),
   ]),

@@ -1,0 +1,83 @@
+.wall {
+  container-type: inline-size;
+  overflow: hidden;
+  isolation: isolate;
+  border-block: 6px double #b38b3e;
+  background:
+    radial-gradient(ellipse 36% 62% at 50% 16%, #ffd9a055, transparent),
+    radial-gradient(ellipse at 50% 40%, transparent 45%, #14060cbb),
+    radial-gradient(circle, #e6b96424 1.5px, transparent 2.5px) 0 0 / 36px 36px,
+    repeating-linear-gradient(90deg, #0000001c 0 9px, transparent 9px 27px, #0000001c 27px 36px),
+    #5a1c2b;
+}
+
+.rail { position: relative }
+
+.sitter {
+  --glide: 0.5s cubic-bezier(0.3, 0.9, 0.35, 1);
+  position: absolute;
+  display: block;
+  translate: -50% 0;
+  transition: left var(--glide), top var(--glide), width var(--glide), filter 0.3s;
+}
+.sitter.first { z-index: 1 }
+
+.frame {
+  position: absolute;
+  bottom: 100%;
+  left: 50%;
+  translate: -50% 0;
+  aspect-ratio: 4 / 5;
+  background: linear-gradient(135deg, #f9e6a4, #b8862f 28%, #f1d37e 50%, #96681f 76%, #dcb35a);
+  box-shadow: inset 0 0 0 1px #5c3d0e, inset 0 0 0 0.35cqw #f6dd9288, 0 0.8cqw 1.4cqw #000a;
+  transition: width var(--glide), box-shadow 0.4s;
+}
+.first .frame { box-shadow: inset 0 0 0 1px #5c3d0e, inset 0 0 0 0.5cqw #f6dd92aa, 0 0.5cqw 4cqw #ffd98a88 }
+
+.cut-0 { border-radius: 50% }
+.cut-1 { border-radius: 2% }
+.cut-2 { border-radius: 50% 50% 2% 2% / 40% 40% 2% 2% }
+
+.frame :global(svg.portrait) {
+  position: absolute;
+  inset: 6.5% 7%;
+  width: 86%;
+  height: 87%;
+  border-radius: inherit;
+  box-shadow: 0 0 0 1.5px #4a2f0b;
+}
+
+.crown {
+  position: absolute;
+  bottom: 96%;
+  left: 50%;
+  width: min(34%, 9cqw);
+  translate: -50% 0;
+  fill: #f8d559;
+  stroke: #5c3d0e;
+  stroke-linejoin: round;
+  animation: crowning 0.4s ease-out;
+}
+@keyframes crowning { from { opacity: 0; translate: -50% -70% } }
+
+.plate {
+  display: grid;
+  width: fit-content;
+  max-width: 98%;
+  margin: 0.7cqw auto 0;
+  padding: 0.15em 0.4em;
+  border-radius: 3px;
+  background: #1a0a10b0;
+  color: var(--cream);
+  font-size: max(11px, 1.8cqw);
+  line-height: 1.15;
+  text-align: center;
+}
+.first .plate { background: linear-gradient(#f6dd92, #d2a548); color: #2b1a08 }
+
+.name { overflow: hidden; font-weight: 600; text-overflow: ellipsis; white-space: nowrap }
+.standing { font-variant-numeric: lining-nums tabular-nums; font-weight: 400 }
+
+@media (prefers-reduced-motion: reduce) {
+  .sitter, .frame, .crown { transition: none; animation: none }
+}

@@ -1,0 +1,67 @@
+// The wall of portraits, which swell and change places as the balance moves.
+import ../portraits/portrait { Mood, Portrait }
+import ../rules/contest { Contestant }
+import ../rules/hanging { Spot }
+import ../rules/ranking { Standing }
+import ../state/library
+import ../state/viewing
+
+fn wall_for_screen() -> hanging.Wall {
+  if Window.matches_media("(max-width: 600px)") { :narrow } else { :wide }
+}
+
+fn mood_of(standing: Standing) -> Mood {
+  if standing.place == 1 { return :beaming }
+  behind = hanging.points_behind(standing, viewing.standings[0])
+  if behind < 0.9 { :hopeful } else if behind < 2.5 { :wary } else { :glum }
+}
+
+pub view PortraitWall() {
+  var wall = wall_for_screen()
+  live hung = hanging.hang(viewing.standings, @wall)
+
+  task follow_screen {
+    loop {
+      await Window.wait_for(["resize"])
+      @wall = wall_for_screen()
+    }
+  }
+
+  <div class="wall">
+    // The elements keep their order and only their styles change, so CSS can glide them about.
+    <div class="rail" style.height="{@hung.height}cqw">
+      for who, sitter in library.contest.contestants {
+        <Framed sitter={sitter} spot={@hung.spots[who]}/>
+      }
+    </div>
+  </div>
+}
+
+view Framed(sitter: Contestant, spot: Spot) {
+  standing = spot.standing
+
+  <div
+    class="sitter"
+    class.first={standing.place == 1}
+    data-name={sitter.label()}
+    style.left="{spot.x}cqw"
+    style.top="{spot.base}cqw"
+    style.width="{spot.width}cqw"
+  >
+    <span class="frame cut-{Int(sitter.glass) % 3}" style.width="{spot.frame}cqw">
+      <Portrait subject={library.contest.subject} sitter={sitter} mood={mood_of(standing)}/>
+      if standing.place == 1 { <Crown/> }
+    </span>
+    <span class="plate">
+      <span class="name">{sitter.label()}</span>
+      <span class="standing">"{standing.label()} · {standing.score.exact()}"</span>
+    </span>
+  </div>
+}
+
+view Crown() {
+  <svg class="crown" viewBox="0 0 40 28" aria-hidden="true">
+    <path d="M6,26 3,8 13,16 20,4 27,16 37,8 34,26Z M6,22 H34"/>
+    for (x, y) in [(3, 7), (20, 3), (37, 7)] key x { <circle cx={x} cy={y} r="2.4"/> }
+  </svg>
+}
