@@ -1,10 +1,12 @@
 import ./state/library
+import ./state/viewing
+import ./views/placard { Placard }
 import ./views/sliders { Sliders }
 import ./views/wall { PortraitWall }
 import ./views/window { StainedGlass }
 
 view Page() {
-  <div class="gallery dark">
+  <div class="gallery dark" on.keydown.escape={viewing.dismiss()}>
     <header class="masthead">
       <hgroup>
         <h1>"The Flattering Portrait Gallery"</h1>
@@ -19,6 +21,7 @@ view Page() {
       <section class="exhibit">
         <header><h2>{library.contest.label()}</h2></header>
         <PortraitWall/>
+        <Placard/>
       </section>
     </main>
   </div>

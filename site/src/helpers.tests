@@ -18,3 +18,5 @@ pub fn standing(tab: BrowserTab, name: Str) -> Text {
 }
 
 pub fn crowned(tab: BrowserTab) -> List<Text> { tab.texts(css(".sitter:has(.crown) .name")) }
+
+pub fn placard(tab: BrowserTab) -> List<Text> { tab.texts(css(".placard h3, .placard p")) }

@@ -1,7 +1,12 @@
-// The balance that the visitor is looking at, and the ways of moving it.
+// The balance that the visitor is looking at, and the portrait that they've asked about.
 import ../rules/balance { Balance, Percent, Quality }
+import ../rules/contest { Contest }
 import ../rules/ranking
+import ../rules/triangle
+import ../rules/verdict { Verdict, judge }
 import ./library
+
+const glide_ms = 900.0
 
 pub var weights = balance.even
 
@@ -12,7 +17,16 @@ pub live leaders = ranking.leaders(library.field, @weights)
 // the other two weights in proportion, even after they've been squeezed to nothing.
 var sliding: (Quality, Balance)? = none
 
+pub data Finding { about: Contest, who: Size, verdict: Verdict }
+
+var latest: Finding? = none
+
+// A verdict is shown only with the very contest that it was reached for.
+pub live finding: Finding? = if @latest?.about == library.contest { @latest } else { none }
+
 pub fn move_to(target: Balance) {
+  glide.stop()
+  if @latest?.verdict is some(:flattered(_)) { @latest = none }
   @sliding = none
   @weights = target
 }
@@ -21,4 +35,31 @@ pub fn slide(quality: Quality, percent: Percent) {
   start = if @sliding is some((moved, before)) and moved == quality { before } else { @weights }
   move_to(start.with_weight(quality, percent))
   @sliding = (quality, start)
+}
+
+pub fn flatter(who: Size) {
+  answer = judge(library.field[who], library.field)
+  @latest = Finding { about: library.contest, who, verdict: answer }
+  if answer is :flattered(target) { glide(target) } else { glide.stop() }
+}
+
+pub fn dismiss() { @latest = none }
+
+// A glide passes through whole percentages, and lands exactly on its target.
+action glide(target: Balance) {
+  restart if running
+
+  @sliding = none
+  if @weights != target and not Window.matches_media("(prefers-reduced-motion: reduce)") {
+    (from, to) = (triangle.position(@weights), triangle.position(target))
+    start = await Window.next_frame()
+    loop {
+      progress = (await Window.next_frame() - start) / glide_ms
+      if progress >= 1.0 { break }
+      eased = progress * progress * (3.0 - 2.0 * progress)
+      @weights = triangle.balance_at(from + (to - from) * eased)
+    }
+  }
+
+  @weights = target
 }

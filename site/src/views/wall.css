@@ -14,6 +14,8 @@
 .rail { position: relative }
 
 .sitter {
+  all: unset;
+  cursor: pointer;
   --glide: 0.5s cubic-bezier(0.3, 0.9, 0.35, 1);
   position: absolute;
   display: block;
@@ -30,9 +32,13 @@
   aspect-ratio: 4 / 5;
   background: linear-gradient(135deg, #f9e6a4, #b8862f 28%, #f1d37e 50%, #96681f 76%, #dcb35a);
   box-shadow: inset 0 0 0 1px #5c3d0e, inset 0 0 0 0.35cqw #f6dd9288, 0 0.8cqw 1.4cqw #000a;
-  transition: width var(--glide), box-shadow 0.4s;
+  transition: width var(--glide), box-shadow 0.4s, rotate 0.3s;
+  transform-origin: top;
 }
 .first .frame { box-shadow: inset 0 0 0 1px #5c3d0e, inset 0 0 0 0.5cqw #f6dd92aa, 0 0.5cqw 4cqw #ffd98a88 }
+
+.sitter:hover .frame { rotate: -2.5deg }
+.sitter:focus-visible .frame, .chosen .frame { outline: 2px solid var(--cream); outline-offset: 3px }
 
 .cut-0 { border-radius: 50% }
 .cut-1 { border-radius: 2% }

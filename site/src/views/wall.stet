@@ -40,13 +40,16 @@ pub view PortraitWall() {
 view Framed(sitter: Contestant, spot: Spot) {
   standing = spot.standing
 
-  <div
+  <button
     class="sitter"
+    class.chosen={viewing.finding?.who == standing.who}
     class.first={standing.place == 1}
     data-name={sitter.label()}
     style.left="{spot.x}cqw"
     style.top="{spot.base}cqw"
     style.width="{spot.width}cqw"
+    aria-label="Flatter {sitter.label()}, {standing.label()} with {standing.score.exact()}"
+    on.click={viewing.flatter(standing.who)}
   >
     <span class="frame cut-{Int(sitter.glass) % 3}" style.width="{spot.frame}cqw">
       <Portrait subject={library.contest.subject} sitter={sitter} mood={mood_of(standing)}/>
@@ -56,7 +59,7 @@ view Framed(sitter: Contestant, spot: Spot) {
       <span class="name">{sitter.label()}</span>
       <span class="standing">"{standing.label()} · {standing.score.exact()}"</span>
     </span>
-  </div>
+  </button>
 }
 
 view Crown() {

@@ -67,8 +67,8 @@ view Ring() {
 
   <g class="ring" transform="translate({@at.x.to_fixed(1)} {@at.y.to_fixed(1)})">
     <circle class="rim" r="32"/>
-    <path class="sight" d="M0,-39v12 M0,39v-12 M-39,0h12 M39,0h-12"/>
-    <circle class="spot" r="2.6"/>
+    <path class="handle" d="M25,25 41,41"/>
+    <circle class="spot" r="2.4"/>
   </g>
 }
 

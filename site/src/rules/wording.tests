@@ -1,0 +1,20 @@
+import ./contest { Contestant, Glass }
+import ./ranking { Marks }
+
+fn show_of(field: [Marks]) -> Contest {
+  contestants = List.filled_by(field.size, i => {
+    Contestant { glass: Glass.all[i], name: "ABCDEF"[i..i + 1], likeness: i, marks: field[i] }
+  })
+
+  Contest { title: "", subject: :people, qualities: ["X", "Y", "Z"], contestants }
+}
+
+expect outcome(show_of([[1, 2, 3]]), balance.even) == "A comes first, unopposed."
+
+test "a tie at sevenths is worded exactly" {
+  show = show_of([[8, 0, 0], [0, 4, 0], [0, 0, 2], [2, 1, 1]])
+  expect flattery(show, 3, Balance { parts: [1, 2, 4] }) == Notice {
+    heading: "D is second to none",
+    body: "Simply count X for 14 2/7%, Y for 28 4/7% and Z for 57 1/7%. Then A, B, C and D are level for first, on 1 1/7.",
+  }
+}

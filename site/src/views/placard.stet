@@ -1,0 +1,29 @@
+// The card under the wall. It says who is winning, or gives the verdict on a portrait.
+import icons { Icon }
+import ../rules/wording
+import ../state/library
+import ../state/viewing { Finding }
+
+pub view Placard() {
+  <div class="placard" class.verdict={viewing.finding is not none} role="status" tabindex="-1">
+    if viewing.finding is some(finding) {
+      <Answer finding={finding}/>
+      <button class="ghost icon small" aria-label="Close the verdict" on.click={viewing.dismiss()}>
+        <Icon name={icons.x}/>
+      </button>
+    } else {
+      <h3>"Drag across the glass, or click a portrait to flatter it"</h3>
+      <p>{wording.outcome(library.contest, viewing.weights)}</p>
+    }
+  </div>
+}
+
+view Answer(finding: Finding) {
+  if finding.verdict is :flattered(at) {
+    notice = wording.flattery(finding.about, finding.who, at)
+    <h3>{notice.heading}</h3>
+    <p>{notice.body}</p>
+  } else {
+    <h3>"No flattery can help {finding.about.names([finding.who])}"</h3>
+  }
+}
