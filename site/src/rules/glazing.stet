@@ -25,6 +25,12 @@ pub fn panes(field: [Marks]) -> List<Pane> {
     .sorted_by(pane => (pane.is_sliver(), -min(pane.shape.points.size, 3)))
 }
 
+// The panes that there would be if only these contestants took part.
+pub fn panes_among(chosen: [Size], field: [Marks]) -> List<Pane> {
+  panes(chosen.map(who => field[who]))
+    .map(pane => Pane { ..pane, owners: pane.owners.map(i => chosen[i]) })
+}
+
 pub data Shard { owner: Size, shape: Polygon }
 
 const shard_width = 64.0

@@ -1,8 +1,11 @@
 // The sentences on the placard.
 import ./balance { Balance }
+import ./blend { Blend }
 import ./contest { Contest, listed }
 import ./fraction { Fraction }
-import ./ranking { Standing }
+import ./ranking { Marks, Standing }
+import ./territory
+import ./verdict { Verdict }
 
 pub data Notice { heading: Text, body: Text }
 
@@ -24,7 +27,7 @@ pub fn outcome(show: Contest, at: Balance) -> Text {
   "{names} comes first with {score}, which is {lead(standings[0], next)} ahead of {show.names(holders(2, standings))}."
 }
 
-pub fn flattery(show: Contest, who: Size, at: Balance) -> Notice {
+fn flattery(show: Contest, who: Size, at: Balance) -> Notice {
   name = show.contestants[who].label()
   is_tied = ranking.standing_of(who, show.field(), at).is_tied
   weights = [0, 1, 2].map(quality => "{show.quality(quality)} for {at.weight(quality).exact()}%")
@@ -32,4 +35,58 @@ pub fn flattery(show: Contest, who: Size, at: Balance) -> Notice {
     heading: if is_tied { "{name} is second to none" } else { "{name} is plainly the best" },
     body: "Simply count {listed(weights)}. Then {outcome(show, at)}",
   }
+}
+
+pub fn notice(show: Contest, who: Size, answer: Verdict) -> Notice {
+  heading = "No flattery can help {show.names([who])}"
+  match answer {
+    :flattered(at) => flattery(show, who, at)
+    :outclassed(rivals) => {
+      have = if rivals.size == 1 { "has" } else { "each have" }
+      Notice { heading, body: "{show.names(rivals)} {have} higher marks for all three qualities." }
+    }
+    :outflanked(mixture) => Notice { heading, body: outflanking(show, who, mixture) }
+  }
+}
+
+fn outflanking(show: Contest, who: Size, mixture: Blend) -> Text {
+  var recipe = List<Text>()
+  for i, parts in mixture.recipe.parts {
+    if parts > 0 {
+      recipe.push("{parts.with_noun("part", "parts")} {show.names([mixture.rivals[i]])}")
+    }
+  }
+
+  margins = [0, 1, 2].map(quality => {
+    blended = mixture.mark(quality, show.field()).exact()
+    "{show.quality(quality)} ({blended} to {show.contestants[who].marks[quality]})"
+  })
+
+  "A blend of {listed(recipe)} would win on {listed(margins)}, so one of them is always ahead."
+}
+
+// Says which of the blockers is furthest ahead at the balance that the visitor is trying.
+pub fn obstacle(show: Contest, who: Size, blockers: [Size], at: Balance) -> Text {
+  standings = ranking.standings(show.field(), at).filter(standing => blockers.has(standing.who))
+  best = holders(standings[0].place, standings)
+  are = if best.size == 1 { "is" } else { "are" }
+  margin = lead(standings[0], ranking.standing_of(who, show.field(), at))
+  "The glass now shows who is in the way. Here, {show.names(best)} {are} {margin} ahead."
+}
+
+pub fn remedy(show: Contest, who: Size) -> Text {
+  needs = [0, 1, 2].map(quality => {
+    "{verdict.mark_needed(show.field()[who], quality, show.field())} for {show.quality(quality)}"
+  })
+
+  "To have a chance, {show.names([who])} would need {needs[0]}, {needs[1]} or {needs[2]}."
+}
+
+pub fn challenge(field: [Marks]) -> Text {
+  hopeless = field.count(marks => territory.corners(marks, field).is_empty())
+  if hopeless == 0 {
+    return "Everyone here is first, or level for first, somewhere."
+  }
+
+  "No flattery can help {hopeless} of these {field.size}. Can you tell which?"
 }

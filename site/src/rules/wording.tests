@@ -18,3 +18,11 @@ test "a tie at sevenths is worded exactly" {
     body: "Simply count X for 14 2/7%, Y for 28 4/7% and Z for 57 1/7%. Then A, B, C and D are level for first, on 1 1/7.",
   }
 }
+
+test "a blend of two names only its members" {
+  show = show_of([[4, 4, 4], [0, 0, 10], [9, 1, 5], [1, 8, 5]])
+  expect notice(show, 0, verdict.judge([4, 4, 4], show.field())).body
+    == "A blend of 1 part C and 1 part D would win on X (5 to 4), Y (4.5 to 4) and Z (5 to 4), so one of them is always ahead."
+  expect obstacle(show, 0, [2, 3], Balance { parts: [0, 0, 1] })
+    .ends_with("Here, C and D are 1 ahead.")
+}

@@ -11,7 +11,6 @@ const glide_ms = 900.0
 pub var weights = balance.even
 
 pub live standings = ranking.standings(library.field, @weights)
-pub live leaders = ranking.leaders(library.field, @weights)
 
 // The slider that moved last, and the balance from before it did. Working from that balance keeps
 // the other two weights in proportion, even after they've been squeezed to nothing.
@@ -23,6 +22,7 @@ var latest: Finding? = none
 
 // A verdict is shown only with the very contest that it was reached for.
 pub live finding: Finding? = if @latest?.about == library.contest { @latest } else { none }
+pub live blockers = @finding?.verdict.blockers() else []
 
 pub fn move_to(target: Balance) {
   glide.stop()

@@ -24,5 +24,6 @@
 h3 { margin: 0; color: var(--gold); font-size: 1.2rem; font-style: italic; font-weight: 500 }
 .verdict h3 { color: #8a1a2e; font-weight: 600 }
 p { margin: 3px 0 0; font-size: 0.95rem }
+.aside { font-style: italic; opacity: 0.8 }
 button { position: absolute; top: 6px; right: 6px; color: inherit }
 button:hover { background: #0002 }

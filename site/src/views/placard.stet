@@ -14,16 +14,19 @@ pub view Placard() {
     } else {
       <h3>"Drag across the glass, or click a portrait to flatter it"</h3>
       <p>{wording.outcome(library.contest, viewing.weights)}</p>
+      <p class="aside">{wording.challenge(library.field)}</p>
     }
   </div>
 }
 
 view Answer(finding: Finding) {
-  if finding.verdict is :flattered(at) {
-    notice = wording.flattery(finding.about, finding.who, at)
-    <h3>{notice.heading}</h3>
-    <p>{notice.body}</p>
-  } else {
-    <h3>"No flattery can help {finding.about.names([finding.who])}"</h3>
+  live notice = wording.notice(finding.about, finding.who, finding.verdict)
+  live blockers = finding.verdict.blockers()
+
+  <h3>{@notice.heading}</h3>
+  <p>{@notice.body}</p>
+  if not @blockers.is_empty() {
+    <p>{wording.obstacle(finding.about, finding.who, @blockers, viewing.weights)}</p>
+    <p class="aside">{wording.remedy(finding.about, finding.who)}</p>
   }
 }

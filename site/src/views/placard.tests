@@ -74,3 +74,35 @@ test "someone who wants less motion is taken straight there" {
   tab.click(sitter("Lady Quill", part: ".frame"))
   expect weights(tab) == ["70%", "15%", "15%"]
 }
+
+test "someone who is outclassed is shown the rivals who beat them, and the balance stays put" {
+  tab = open_tab("/")
+  tab.click(sitter("Lord Dreary"))
+  wait(1s)
+  expect placard(tab) == [
+    "No flattery can help Lord Dreary",
+    "Lady Quill and Dame Prudence each have higher marks for all three qualities.",
+    "The glass now shows who is in the way. Here, Dame Prudence is 3 ahead.",
+    "To have a chance, Lord Dreary would need 10 for Wit, 10 for Looks or 9 for Fortune.",
+  ]
+  expect tab.texts(css(".blocker .name")) == ["Lady Quill", "Dame Prudence"]
+  expect weights(tab) == ["33⅓%", "33⅓%", "33⅓%"]
+}
+
+test "the glass shows only the blockers while the visitor tries other balances" {
+  tab = open_tab("/")
+  tab.click(sitter("Sir Middling"))
+  expect placard(tab)[1]
+    == "A blend of 1 part Lady Quill and 2 parts Contessa Luxe would win on Wit (4⅔ to 4), Looks (6⅔ to 6) and Fortune (6⅓ to 6), so one of them is always ahead."
+  expect tab.texts(css(".blocker .name")) == ["Lady Quill", "Contessa Luxe"]
+  tab.type("Weight of Fortune", "100")
+  expect placard(tab)[2].ends_with("Here, Contessa Luxe is 2 ahead.")
+  expect tab.count(css(".pane")) == 2
+  expect tab.attribute(css(".pane.lit"), "data-owners") == "Contessa Luxe"
+  tab.click("Close the verdict")
+  expect tab.count(css(".pane")) == 7 and tab.count(css(".blocker")) == 0
+}
+
+test "the placard counts those who can't be helped" {
+  expect placard(open_tab("/"))[2] == "No flattery can help 2 of these 9. Can you tell which?"
+}

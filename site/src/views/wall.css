@@ -66,6 +66,24 @@
 }
 @keyframes crowning { from { opacity: 0; translate: -50% -70% } }
 
+.blaming .sitter:not(.blocker, .chosen) { filter: grayscale(0.7) brightness(0.55) }
+
+.ribbon {
+  position: absolute;
+  bottom: 4%;
+  left: 50%;
+  padding: 0.1em 1.1em;
+  clip-path: polygon(0 0, 100% 0, 93% 50%, 100% 100%, 0 100%, 7% 50%);
+  translate: -50% 0;
+  rotate: -5deg;
+  background: var(--cream);
+  color: #8a1a2e;
+  font-size: max(11px, 1.9cqw);
+  font-style: italic;
+  font-weight: 600;
+  white-space: nowrap;
+}
+
 .plate {
   display: grid;
   width: fit-content;

@@ -12,6 +12,7 @@ fn wall_for_screen() -> hanging.Wall {
 
 fn mood_of(standing: Standing) -> Mood {
   if standing.place == 1 { return :beaming }
+  if viewing.finding?.who == standing.who and not viewing.blockers.is_empty() { return :glum }
   behind = hanging.points_behind(standing, viewing.standings[0])
   if behind < 0.9 { :hopeful } else if behind < 2.5 { :wary } else { :glum }
 }
@@ -27,7 +28,7 @@ pub view PortraitWall() {
     }
   }
 
-  <div class="wall">
+  <div class="wall" class.blaming={not viewing.blockers.is_empty()}>
     // The elements keep their order and only their styles change, so CSS can glide them about.
     <div class="rail" style.height="{@hung.height}cqw">
       for who, sitter in library.contest.contestants {
@@ -43,6 +44,7 @@ view Framed(sitter: Contestant, spot: Spot) {
   <button
     class="sitter"
     class.chosen={viewing.finding?.who == standing.who}
+    class.blocker={viewing.blockers.has(standing.who)}
     class.first={standing.place == 1}
     data-name={sitter.label()}
     style.left="{spot.x}cqw"
@@ -54,6 +56,7 @@ view Framed(sitter: Contestant, spot: Spot) {
     <span class="frame cut-{Int(sitter.glass) % 3}" style.width="{spot.frame}cqw">
       <Portrait subject={library.contest.subject} sitter={sitter} mood={mood_of(standing)}/>
       if standing.place == 1 { <Crown/> }
+      if viewing.blockers.has(standing.who) { <span class="ribbon">"In the way"</span> }
     </span>
     <span class="plate">
       <span class="name">{sitter.label()}</span>

@@ -2,6 +2,7 @@
 import ../portraits/portrait
 import ../rules/glazing { Pane }
 import ../rules/polygon { Point, Polygon }
+import ../rules/ranking
 import ../rules/triangle
 import ../state/library
 import ../state/viewing
@@ -17,7 +18,13 @@ fn path_of(shape: Polygon) -> Text {
 fn color_of(who: Size) -> Literal { library.contest.contestants[who].glass.color }
 
 pub view StainedGlass() {
-  live panes = glazing.panes(library.field)
+  live panes = if viewing.blockers.is_empty() {
+    glazing.panes(library.field)
+  } else {
+    glazing.panes_among(viewing.blockers, library.field)
+  }
+
+  live shown = @panes.map(pane => library.field[pane.owners[0]])
   var dragging_pointer: Int? = none
 
   fn follow(event: PointerEvent) {
@@ -40,7 +47,7 @@ pub view StainedGlass() {
     class="window"
     viewBox="{origin.x} {origin.y} {extent.x} {extent.y}"
     role="img"
-    aria-label="A triangle of every balance, colored by who comes first"
+    aria-label="A triangle of every balance, divided among {library.contest.names(@panes.flat_map(pane => pane.owners))}"
     class.held={@dragging_pointer is not none}
     on.pointerdown={grab(event)}
     on.pointermove={follow(event)}
@@ -49,13 +56,10 @@ pub view StainedGlass() {
   >
     <Surround/>
     for i, pane in @panes key i {
-      <g
-        class="pane"
-        class.lit={viewing.leaders.has(pane.owners[0])}
-        data-owners={library.contest.names(pane.owners)}
-      >
+      is_lit = ranking.is_first(@shown[i], @shown, viewing.weights)
+      <g class="pane" class.lit={is_lit} data-owners={library.contest.names(pane.owners)}>
         <title>{library.contest.names(pane.owners)}</title>
-        if pane.is_sliver() { <Seam pane={pane}/> } else { <Glass pane={pane}/> }
+        if pane.is_sliver() { <Seam pane={pane}/> } else { <Glass pane={pane} is_lit={is_lit}/> }
       </g>
     }
     <Ring/>
@@ -88,7 +92,7 @@ view Surround() {
   <text class="corner" x="532" y="482" text-anchor="end">{library.contest.quality(2)}</text>
 }
 
-view Glass(pane: Pane) {
+view Glass(pane: Pane, is_lit: Bool) {
   for i, shard in pane.shards() key i {
     // Hand-made glass is uneven, so neighboring shards let through different amounts of light.
     brightness = 0.72 + 0.04 * F64((i * 5 + i / 3) % 8)
@@ -100,11 +104,11 @@ view Glass(pane: Pane) {
     />
   }
   <path class="leading" d={path_of(pane.shape)} fill="url(#daylight)"/>
-  <Medallions pane={pane}/>
+  <Medallions pane={pane} mood={if is_lit { :beaming } else { :hopeful }}/>
 }
 
 // The owners' faces, side by side, if there's room to make them out.
-view Medallions(pane: Pane) {
+view Medallions(pane: Pane, mood: portrait.Mood) {
   count = F64(pane.owners.size)
   radius = min(30.0, (pane.shape.clearance() - 5.0) / count)
 
@@ -122,7 +126,7 @@ view Medallions(pane: Pane) {
         <portrait.Canvas
           subject={library.contest.subject}
           sitter={library.contest.contestants[who]}
-          mood={if viewing.leaders.has(who) { :beaming } else { :hopeful }}
+          mood={mood}
         />
       </g>
       <circle cy="56" r="50"/>
