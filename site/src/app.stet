@@ -2,6 +2,7 @@ import ./state/library
 import ./state/viewing
 import ./views/placard { Placard }
 import ./views/sliders { Sliders }
+import ./views/toolbar { Toolbar }
 import ./views/wall { PortraitWall }
 import ./views/window { StainedGlass }
 
@@ -12,6 +13,7 @@ view Page() {
         <h1>"The Flattering Portrait Gallery"</h1>
         <p>"Anyone can be the best, if you weigh things just so. Well, almost anyone."</p>
       </hgroup>
+      <Toolbar/>
     </header>
     <main>
       <section class="weighing" aria-label="The balance">
@@ -19,7 +21,7 @@ view Page() {
         <Sliders/>
       </section>
       <section class="exhibit">
-        <header><h2>{library.contest.label()}</h2></header>
+        <header><h2>{library.current.label()}</h2></header>
         <PortraitWall/>
         <Placard/>
       </section>

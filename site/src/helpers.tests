@@ -20,3 +20,10 @@ pub fn standing(tab: BrowserTab, name: Str) -> Text {
 pub fn crowned(tab: BrowserTab) -> List<Text> { tab.texts(css(".sitter:has(.crown) .name")) }
 
 pub fn placard(tab: BrowserTab) -> List<Text> { tab.texts(css(".placard h3, .placard p")) }
+
+pub fn from_menu(tab: BrowserTab, item: Str) {
+  tab.click("Contests")
+  tab.click(item)
+}
+
+pub fn title(tab: BrowserTab) -> Text { tab.texts(css(".exhibit h2")).join("|") }

@@ -21,7 +21,7 @@ pub data Finding { about: Contest, who: Size, verdict: Verdict }
 var latest: Finding? = none
 
 // A verdict is shown only with the very contest that it was reached for.
-pub live finding: Finding? = if @latest?.about == library.contest { @latest } else { none }
+pub live finding: Finding? = if @latest?.about == library.current { @latest } else { none }
 pub live blockers = @finding?.verdict.blockers() else []
 
 pub fn move_to(target: Balance) {
@@ -39,7 +39,7 @@ pub fn slide(quality: Quality, percent: Percent) {
 
 pub fn flatter(who: Size) {
   answer = judge(library.field[who], library.field)
-  @latest = Finding { about: library.contest, who, verdict: answer }
+  @latest = Finding { about: library.current, who, verdict: answer }
   if answer is :flattered(target) { glide(target) } else { glide.stop() }
 }
 

@@ -13,7 +13,7 @@ pub view Placard() {
       </button>
     } else {
       <h3>"Drag across the glass, or click a portrait to flatter it"</h3>
-      <p>{wording.outcome(library.contest, viewing.weights)}</p>
+      <p>{wording.outcome(library.current, viewing.weights)}</p>
       <p class="aside">{wording.challenge(library.field)}</p>
     }
   </div>

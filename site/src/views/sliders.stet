@@ -17,12 +17,12 @@ view Slider(quality: Quality) {
   live weight = viewing.weights.weight(quality)
   live rounded: Percent = @weight.to_float().round().to_int_clamped(0, whole)
 
-  <span class="quality">{library.contest.quality(quality)}</span>
+  <span class="quality">{library.current.quality(quality)}</span>
   <input
     type="range"
     min="0"
     max={whole}
-    aria-label="Weight of {library.contest.quality(quality)}"
+    aria-label="Weight of {library.current.quality(quality)}"
     aria-valuetext="{@weight.exact()}%"
     value={@rounded}
     on.input={viewing.slide(quality, value)}

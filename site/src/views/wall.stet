@@ -31,7 +31,7 @@ pub view PortraitWall() {
   <div class="wall" class.blaming={not viewing.blockers.is_empty()}>
     // The elements keep their order and only their styles change, so CSS can glide them about.
     <div class="rail" style.height="{@hung.height}cqw">
-      for who, sitter in library.contest.contestants {
+      for who, sitter in library.current.contestants {
         <Framed sitter={sitter} spot={@hung.spots[who]}/>
       }
     </div>
@@ -54,7 +54,7 @@ view Framed(sitter: Contestant, spot: Spot) {
     on.click={viewing.flatter(standing.who)}
   >
     <span class="frame cut-{Int(sitter.glass) % 3}" style.width="{spot.frame}cqw">
-      <Portrait subject={library.contest.subject} sitter={sitter} mood={mood_of(standing)}/>
+      <Portrait subject={library.current.subject} sitter={sitter} mood={mood_of(standing)}/>
       if standing.place == 1 { <Crown/> }
       if viewing.blockers.has(standing.who) { <span class="ribbon">"In the way"</span> }
     </span>

@@ -15,7 +15,7 @@ fn path_of(shape: Polygon) -> Text {
   "M{shape.points.map(point => "{point.x.to_fixed(1)},{point.y.to_fixed(1)}").join(" ")}Z"
 }
 
-fn color_of(who: Size) -> Literal { library.contest.contestants[who].glass.color }
+fn color_of(who: Size) -> Literal { library.current.contestants[who].glass.color }
 
 pub view StainedGlass() {
   live panes = if viewing.blockers.is_empty() {
@@ -47,7 +47,7 @@ pub view StainedGlass() {
     class="window"
     viewBox="{origin.x} {origin.y} {extent.x} {extent.y}"
     role="img"
-    aria-label="A triangle of every balance, divided among {library.contest.names(@panes.flat_map(pane => pane.owners))}"
+    aria-label="A triangle of every balance, divided among {library.current.names(@panes.flat_map(pane => pane.owners))}"
     class.held={@dragging_pointer is not none}
     on.pointerdown={grab(event)}
     on.pointermove={follow(event)}
@@ -57,8 +57,8 @@ pub view StainedGlass() {
     <Surround/>
     for i, pane in @panes key i {
       is_lit = ranking.is_first(@shown[i], @shown, viewing.weights)
-      <g class="pane" class.lit={is_lit} data-owners={library.contest.names(pane.owners)}>
-        <title>{library.contest.names(pane.owners)}</title>
+      <g class="pane" class.lit={is_lit} data-owners={library.current.names(pane.owners)}>
+        <title>{library.current.names(pane.owners)}</title>
         if pane.is_sliver() { <Seam pane={pane}/> } else { <Glass pane={pane} is_lit={is_lit}/> }
       </g>
     }
@@ -87,9 +87,9 @@ view Surround() {
   </defs>
   <path class="stone" d="M250,-36 531,451 -31,451Z"/>
   <path class="studs" d="M250,-20 517.3,443 -17.3,443Z"/>
-  <text class="corner" x="250" y="-50" text-anchor="middle">{library.contest.quality(0)}</text>
-  <text class="corner" x="-32" y="482">{library.contest.quality(1)}</text>
-  <text class="corner" x="532" y="482" text-anchor="end">{library.contest.quality(2)}</text>
+  <text class="corner" x="250" y="-50" text-anchor="middle">{library.current.quality(0)}</text>
+  <text class="corner" x="-32" y="482">{library.current.quality(1)}</text>
+  <text class="corner" x="532" y="482" text-anchor="end">{library.current.quality(2)}</text>
 }
 
 view Glass(pane: Pane, is_lit: Bool) {
@@ -124,8 +124,8 @@ view Medallions(pane: Pane, mood: portrait.Mood) {
     >
       <g clip-path="url(#roundel)">
         <portrait.Canvas
-          subject={library.contest.subject}
-          sitter={library.contest.contestants[who]}
+          subject={library.current.subject}
+          sitter={library.current.contestants[who]}
           mood={mood}
         />
       </g>

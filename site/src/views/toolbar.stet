@@ -1,0 +1,45 @@
+// The buttons in the masthead.
+import icons { Icon }
+import widgets/dialog
+import widgets/menus
+import ../rules/samples
+import ../state/library
+
+action delete_contest() {
+  skip if running
+
+  unwanted = copy library.current
+  if await dialog.confirm("Delete “{unwanted.label()}”?", accept: "Delete", is_destructive: true) {
+    library.discard(unwanted)
+  }
+}
+
+pub view Toolbar() {
+  <div class="row">
+    <ContestMenu/>
+  </div>
+  <dialog.ConfirmDialog/>
+}
+
+view ContestMenu() {
+  live missing = samples.all.filter(sample => not library.contests.has(sample))
+
+  <menus.Menu>
+    view label() { "Contests" <Icon name={icons.chevron_down}/> }
+    for position, saved in library.contests key position {
+      <menus.RadioItem checked={position == library.open} on.click={library.choose(position)}>
+        {saved.label()}
+      </menus.RadioItem>
+    }
+    <hr/>
+    <menus.MenuItem
+      disabled={@missing.is_empty()}
+      on.click={for sample in copy @missing { library.admit(sample) }}
+    >
+      "Add the original samples"
+    </menus.MenuItem>
+    <menus.MenuItem disabled={library.contests.size == 1} on.click={delete_contest()}>
+      "Delete this contest"
+    </menus.MenuItem>
+  </menus.Menu>
+}
