@@ -2,6 +2,8 @@
 import ../rules/contest { Contestant, Likeness, Subject }
 import ./brush { Face, Painting, Stroke, circle, ink, line, oval, pair, shape, wash }
 import ./people
+import ./pets
+import ./towns
 
 pub table Mood | brow: Str          | mouth: Str {
   beaming      | "m-4,-8 q4,-4 8,0" | "m-8,-2 q8,2 16,0 q-2,9 -8,9 q-6,0 -8,-9Z"
@@ -12,7 +14,9 @@ pub table Mood | brow: Str          | mouth: Str {
 
 pub fn painting(subject: Subject, likeness: Likeness) -> Painting {
   match subject {
-    :people | :pets | :towns => people.all[likeness]
+    :people => people.all[likeness]
+    :pets => pets.all[likeness]
+    :towns => towns.all[likeness]
   }
 }
 
