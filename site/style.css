@@ -16,6 +16,7 @@
   --card: #211829;
   --popover: #211829;
   --muted: #2c2136;
+  --secondary: #372a43;
   --accent: #372a43;
   --border: #41334c;
   --muted-foreground: #c0b1a6;
@@ -30,9 +31,17 @@
 main { display: grid; grid-template-columns: minmax(0, 5fr) minmax(0, 7fr); gap: 32px; align-items: start; margin-top: 14px }
 
 .exhibit > header { display: flex; flex-wrap: wrap; align-items: end; justify-content: space-between; gap: 4px 16px; margin-bottom: 8px }
+.exhibit [role="tabpanel"] { margin: 0; padding: 0 }
 .exhibit h2 { margin: 0; font-size: 1.4rem; font-weight: 500; overflow-wrap: anywhere }
 
 @media (max-width: 860px) {
   .gallery { padding: 12px }
   main { grid-template-columns: minmax(0, 1fr); gap: 12px }
 }
+
+/* The box of pictures that opens from a contestant's portrait in the studio. */
+.likenesses { display: grid; grid-template-columns: repeat(4, 72px); gap: 2px }
+.likenesses [role="option"] { display: block; height: auto; padding: 4px }
+.likenesses [role="option"]::before, .likenesses [role="option"]::after { display: none }
+.likenesses [aria-selected="true"] { background: var(--gold) }
+.likenesses [role="option"]:focus { outline: 2px solid var(--cream); outline-offset: -2px }

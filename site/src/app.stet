@@ -1,7 +1,10 @@
+import widgets/tabs
 import ./state/library
+import ./state/rooms { Room }
 import ./state/viewing
 import ./views/placard { Placard }
 import ./views/sliders { Sliders }
+import ./views/studio { Studio }
 import ./views/toolbar { Toolbar }
 import ./views/wall { PortraitWall }
 import ./views/window { StainedGlass }
@@ -20,11 +23,33 @@ view Page() {
         <StainedGlass/>
         <Sliders/>
       </section>
-      <section class="exhibit">
-        <header><h2>{library.current.label()}</h2></header>
-        <PortraitWall/>
-        <Placard/>
-      </section>
+      <Exhibit/>
     </main>
   </div>
+}
+
+view Exhibit() {
+  <section class="exhibit">
+    <header>
+      <h2>{library.current.label()}</h2>
+      <tabs.Tabs
+        id="rooms"
+        aria-label="Views"
+        items={Room.all}
+        selected={rooms.room}
+        on.select={rooms.enter(value)}
+      >
+        view label(room) { {room.label} }
+      </tabs.Tabs>
+    </header>
+    <tabs.Panel id="rooms">
+      match rooms.room {
+        :wall => {
+          <PortraitWall/>
+          <Placard/>
+        }
+        :studio => <Studio/>
+      }
+    </tabs.Panel>
+  </section>
 }

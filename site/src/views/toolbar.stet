@@ -2,8 +2,16 @@
 import icons { Icon }
 import widgets/dialog
 import widgets/menus
+import ../rules/editing
 import ../rules/samples
 import ../state/library
+import ../state/rooms
+
+fn start_contest() {
+  library.admit(editing.blank)
+  rooms.enter(:studio)
+  Window.focus("title")
+}
 
 action delete_contest() {
   skip if running
@@ -17,6 +25,9 @@ action delete_contest() {
 pub view Toolbar() {
   <div class="row">
     <ContestMenu/>
+    <button class="primary" on.click={start_contest()}>
+      <Icon name={icons.plus}/>"New contest"
+    </button>
   </div>
   <dialog.ConfirmDialog/>
 }

@@ -1,0 +1,56 @@
+// The changes that can be made to a contest.
+import ./balance { Quality }
+import ./contest { Contest, Contestant, Glass, Likeness, Name, Subject }
+import ./ranking { Mark }
+
+pub type Edit =
+  | retitle(Name)
+  | set_subject(Subject)
+  | rename_quality(Quality, Name)
+  | add
+  | remove(Glass)
+  | rename(Glass, Name)
+  | repaint(Glass, Likeness)
+  | set_mark(Glass, Quality, Mark)
+
+// An edit that's no longer possible, as when another tab has removed its contestant, does nothing.
+pub fn apply(edit show: Contest, change: Edit) {
+  match change {
+    :retitle(title) => show.title = title
+    :set_subject(subject) => show.subject = subject
+    :rename_quality(quality, name) => show.qualities[quality] = name
+    :add => show.contestants.push(newcomer(show) else return)
+    :remove(glass) => if show.contestants.size > 1 {
+      show.contestants.retain(it => it.glass != glass)
+    }
+    :rename(glass, name) => show.contestants[position(show, glass) else return].name = name
+    :repaint(glass, likeness) =>
+      show.contestants[position(show, glass) else return].likeness = likeness
+    :set_mark(glass, quality, mark) =>
+      show.contestants[position(show, glass) else return].marks[quality] = mark
+  }
+}
+
+fn position(show: Contest, glass: Glass) -> Size? {
+  show.contestants.find_where(it => it.glass == glass)
+}
+
+// Someone with middling marks, and a color and a picture that nobody else has.
+fn newcomer(show: Contest) -> Contestant? {
+  glass = try Glass.all.first_where(it => position(show, it) is none)
+  var likeness = 0
+  while show.contestants.any(it => it.likeness == likeness) { likeness += 1 }
+  Contestant { glass, name: "", likeness, marks: [5, 5, 5] }
+}
+
+// A new contest starts with three specialists, so that its window already has something to show.
+pub const blank = Contest {
+  title: "",
+  subject: :people,
+  qualities: ["", "", ""],
+  contestants: [
+    Contestant { glass: :amethyst, name: "", likeness: 9, marks: [8, 4, 4] },
+    Contestant { glass: :sapphire, name: "", likeness: 10, marks: [4, 8, 4] },
+    Contestant { glass: :amber, name: "", likeness: 11, marks: [4, 4, 8] },
+  ],
+}

@@ -1,0 +1,87 @@
+import test_tabs { BrowserTab, css, open_tab, wait }
+import ../helpers { crowned, from_menu, placard, sitter, title, weights }
+
+with test_tabs
+
+fn new_contest() -> BrowserTab {
+  tab = open_tab("/")
+  tab.click("New contest")
+  tab
+}
+
+fn set_marks(tab: BrowserTab, name: Str, marks: [Int]) {
+  for i, mark in marks { tab.type("Quality {i + 1} of {name}", "{mark}") }
+}
+
+test "friends can set up a contest of their own, which is kept beside the others" {
+  tab = new_contest()
+  expect tab.is_focused("Title")
+  tab.type("Title", "Best Dog")
+  tab.type("Pictures", "Pets")
+  tab.type("Second quality", "Zoomies")
+  tab.type("Name of contestant 3", "Rex")
+  tab.type("Zoomies of Rex", "10")
+  tab.click("Picture of Rex")
+  tab.click("White dog")
+  tab.reload()
+  from_menu(tab, "The Royal Suitors")
+  from_menu(tab, "Best Dog")
+  expect placard(tab)[1]
+    == "Rex comes first with 7⅓, which is 2 ahead of Contestant 1 and Contestant 2."
+  tab.click("Edit")
+  expect tab.texts(css(".easel:last-child .mark")) == ["4", "10", "8"]
+  tab.click("Picture of Rex")
+  expect tab.name_of(css("[role=option][aria-selected=true]")) == "White dog"
+}
+
+test "a contest that's left blank still reads properly" {
+  tab = new_contest()
+  tab.click("Portraits")
+  expect title(tab) == "Untitled contest"
+  expect tab.texts(css(".corner")) == ["Quality 1", "Quality 2", "Quality 3"]
+  expect placard(tab)[2] == "Everyone here is first, or level for first, somewhere."
+}
+
+test "a pane goes as soon as its owner is beaten on all three qualities, and twins share one" {
+  tab = new_contest()
+  set_marks(tab, "Contestant 2", [9, 5, 5])
+  expect tab.count(css(".pane")) == 2 and tab.count(css("[data-owners*='Contestant 1']")) == 0
+  set_marks(tab, "Contestant 2", [8, 4, 4])
+  expect tab.count(css("[data-owners='Contestant 1 and Contestant 2'] .medallion")) == 2
+}
+
+test "someone who is level at one point has a bead, and the glide lands exactly on it" {
+  tab = new_contest()
+  tab.click("Add a contestant")
+  expect tab.is_focused("Name of contestant 4")
+  for i, marks in [[8, 0, 0], [0, 4, 0], [0, 0, 2], [2, 1, 1]] {
+    set_marks(tab, "Contestant {i + 1}", marks)
+  }
+
+  tab.click("Portraits")
+  expect tab.attribute(css(".pane:has(.seam)"), "data-owners") == "Contestant 4"
+  tab.click(sitter("Contestant 4"))
+  wait(1s)
+  expect weights(tab) == ["14 2/7%", "28 4/7%", "57 1/7%"]
+  expect tab.texts(css(".standing")) == List.filled(4, "Tied 1st · 1 1/7")
+}
+
+test "the wall holds from one portrait to twelve" {
+  tab = new_contest()
+  for _ in 0..9 { tab.click("Add a contestant") }
+  expect tab.is_disabled("Add a contestant")
+  for number in 1..=11 { tab.click("Remove Contestant {number}") }
+  expect tab.is_disabled("Remove Contestant 12")
+  tab.click("Portraits")
+  expect crowned(tab) == ["Contestant 12"]
+}
+
+test "an edit in another tab withdraws a verdict that it may have made false" {
+  (viewer, editor) = (open_tab("/"), open_tab("/"))
+  viewer.click(sitter("Lord Dreary"))
+  editor.click("Edit")
+  editor.type("Wit of Lord Dreary", "10")
+  editor.click("Remove Lady Quill")
+  wait(1s)
+  expect viewer.count(css(".verdict")) == 0 and viewer.count(css(".sitter")) == 8
+}
