@@ -13,6 +13,17 @@ pub type Edit =
   | repaint(Glass, Likeness)
   | set_mark(Glass, Quality, Mark)
 
+// Typing in one field or moving one slider is many edits, which are undone together.
+pub fn Edit.continues(self, previous: Edit) -> Bool {
+  match (self, previous) {
+    (:retitle(_), :retitle(_)) => true
+    (:rename_quality(a, _), :rename_quality(b, _)) => a == b
+    (:rename(a, _), :rename(b, _)) => a == b
+    (:set_mark(a, p, _), :set_mark(b, q, _)) => a == b and p == q
+    else => false
+  }
+}
+
 // An edit that's no longer possible, as when another tab has removed its contestant, does nothing.
 pub fn apply(edit show: Contest, change: Edit) {
   match change {

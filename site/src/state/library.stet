@@ -1,20 +1,62 @@
 // The visitor's contests, which are saved in their browser.
 import storage
+import extra/undo
 import ../rules/contest { Contest }
 import ../rules/editing { Edit }
 import ../rules/shelf
 
-live store = storage.slot("contests", shelf.first_visit)
+// The history is of the open contest alone. It's dropped if another tab saves, since undoing would
+// erase that tab's work.
+var history = undo.History<Contest>.new()
+var last_edit: Edit? = none
+
+live store = storage.slot("contests", shelf.first_visit, on.outside_change: forget_history())
 
 pub live contests = @store.value.contests
 pub live open = @store.value.open
 pub live current = @store.value.current()
 pub live field = @current.field()
+pub live can_undo = @history.can_undo()
+pub live can_redo = @history.can_redo()
 
-pub fn choose(position: Size) { @store.change(it => it.choose(position)) }
-pub fn admit(arrival: Contest) { @store.change(it => it.admit(arrival)) }
-pub fn discard(unwanted: Contest) { @store.change(it => it.discard(unwanted)) }
+fn forget_history() {
+  @history.clear()
+  @last_edit = none
+}
+
+pub fn choose(position: Size) {
+  if position != @open { forget_history() }
+  @store.change(it => it.choose(position))
+}
+
+pub fn admit(arrival: Contest) {
+  forget_history()
+  @store.change(it => it.admit(arrival))
+}
+
+pub fn discard(unwanted: Contest) {
+  forget_history()
+  @store.change(it => it.discard(unwanted))
+}
 
 pub fn revise(change: Edit) {
+  is_same_step = @last_edit is some(previous) and change.continues(previous)
+  if not is_same_step { @history.record(@current) }
+  @last_edit = change
   @store.change(it => editing.apply(edit it.contests[it.open], change))
+}
+
+pub fn undo_edit() {
+  var restored = copy @current
+  if @history.undo(edit restored) { put_back(restored) }
+}
+
+pub fn redo_edit() {
+  var restored = copy @current
+  if @history.redo(edit restored) { put_back(restored) }
+}
+
+fn put_back(restored: Contest) {
+  @last_edit = none
+  @store.change(it => it.contests[it.open] = restored)
 }

@@ -20,12 +20,18 @@ pub view Studio() {
       for sitter in library.current.contestants { <Easel sitter={sitter}/> }
     </ul>
     <div class="row">
-      <button class="primary" disabled={@is_full} on.click={add_contestant()}>
+      <button disabled={@is_full} on.click={add_contestant()}>
         <Icon name={icons.plus}/>"Add a contestant"
       </button>
       if @is_full {
         <span class="muted">"The wall has room for {contest.max_contestants}."</span>
       }
+      <button class="ghost end" disabled={not library.can_undo} on.click={library.undo_edit()}>
+        <Icon name={icons.undo_2}/>"Undo"
+      </button>
+      <button class="ghost" disabled={not library.can_redo} on.click={library.redo_edit()}>
+        <Icon name={icons.redo_2}/>"Redo"
+      </button>
     </div>
   </div>
 }

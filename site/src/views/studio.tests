@@ -85,3 +85,33 @@ test "an edit in another tab withdraws a verdict that it may have made false" {
   wait(1s)
   expect viewer.count(css(".verdict")) == 0 and viewer.count(css(".sitter")) == 8
 }
+
+test "Undo takes back a removal, and then a whole slide at once" {
+  tab = new_contest()
+  for mark in ["7", "6", "5"] { tab.type("Quality 1 of Contestant 1", mark) }
+  tab.type("Quality 2 of Contestant 1", "0")
+  tab.click("Remove Contestant 1")
+  for expected in ["5 0 4", "5 4 4", "8 4 4"] {
+    tab.click("Undo")
+    expect tab.texts(css(".easel:first-child .mark")).join(" ") == expected
+  }
+
+  expect tab.is_disabled("Undo")
+  tab.click("Redo")
+  expect tab.value("Quality 1 of Contestant 1") == "5"
+}
+
+test "Undo can't overwrite another contest, or another tab's work" {
+  tab = new_contest()
+  tab.type("Title", "Mine")
+  expect tab.is_enabled("Undo")
+  if each(true, false) {
+    from_menu(tab, "Best in Show")
+  } else {
+    other = open_tab("/")
+    other.click("Edit")
+    other.type("First quality", "Theirs")
+  }
+
+  expect tab.is_disabled("Undo")
+}
