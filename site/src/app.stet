@@ -3,6 +3,7 @@ import ./state/library
 import ./state/rooms { Room }
 import ./state/viewing
 import ./views/placard { Placard }
+import ./views/scores { Scores }
 import ./views/sliders { Sliders }
 import ./views/studio { Studio }
 import ./views/toolbar { Toolbar }
@@ -44,12 +45,11 @@ view Exhibit() {
     </header>
     <tabs.Panel id="rooms">
       match rooms.room {
-        :wall => {
-          <PortraitWall/>
-          <Placard/>
-        }
+        :wall => <PortraitWall/>
+        :scores => <Scores/>
         :studio => <Studio/>
       }
+      if rooms.room != :studio { <Placard/> }
     </tabs.Panel>
   </section>
 }

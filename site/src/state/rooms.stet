@@ -3,6 +3,7 @@ import ./viewing
 
 pub table Room | label: Str {
   wall         | "Portraits"
+  scores       | "Scores"
   studio       | "Edit"
 }
 

@@ -1,0 +1,63 @@
+// The rows of the table of scores.
+import fields
+import ./balance { Balance }
+import ./contest { Contest }
+import ./ranking { Marks }
+import ./territory
+import ./triangle
+
+// The table sorts by the numbers, and shows the texts that go with them.
+pub data Entry {
+  who: Size,
+  name: Text,
+  first: Int,
+  second: Int,
+  third: Int,
+  place: Int,
+  place_text: Text,
+  score: F64,
+  score_text: Text,
+  share: F64,
+  share_text: Text,
+}
+
+pub Entry is fields.Fields
+
+pub fn entries(show: Contest, at: Balance) -> List<Entry> {
+  field = show.field()
+  ranking.standings(field, at).map(standing => {
+    marks = field[standing.who]
+    (share, share_text) = holding(marks, field)
+    Entry {
+      who: standing.who,
+      name: show.contestants[standing.who].label(),
+      first: marks[0],
+      second: marks[1],
+      third: marks[2],
+      place: standing.place,
+      place_text: standing.label(),
+      score: standing.score.to_float(),
+      score_text: standing.score.exact(),
+      share,
+      share_text,
+    }
+  })
+}
+
+// The size of a territory, as a number to sort by and in words.
+fn holding(marks: Marks, field: [Marks]) -> (F64, Text) {
+  corners = territory.corners(marks, field)
+  match corners.size {
+    0 => (-2.0, "None")
+    1 => (-1.0, "A point")
+    2 => (0.0, "A line")
+    else => {
+      share = triangle.share(triangle.outline(corners))
+      (share, if share < 0.1 { "Under 0.1%" } else { "{share.to_fixed(1)}%" })
+    }
+  }
+}
+
+expect holding([5, 1, 1], [[5, 2, 2]]).1 == "A point"
+expect holding([5, 2, 1], [[5, 2, 2]]).1 == "A line"
+expect holding([1, 0, 0], [[0, 1, 1]]).1 == "25.0%"
