@@ -1,4 +1,7 @@
+import site
+import widgets/dialog
 import widgets/tabs
+import widgets/toasts
 import ./state/library
 import ./state/rooms { Room }
 import ./state/viewing
@@ -9,6 +12,9 @@ import ./views/studio { Studio }
 import ./views/toolbar { Toolbar }
 import ./views/wall { PortraitWall }
 import ./views/window { StainedGlass }
+
+// The built page works from any folder of a site.
+const config = site.Config { base: "./" }
 
 view Page() {
   <div class="gallery dark" on.keydown.escape={viewing.dismiss()}>
@@ -26,6 +32,8 @@ view Page() {
       </section>
       <Exhibit/>
     </main>
+    <dialog.ConfirmDialog/>
+    <toasts.ToastList/>
   </div>
 }
 

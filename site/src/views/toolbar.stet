@@ -6,6 +6,7 @@ import ../rules/editing
 import ../rules/samples
 import ../state/library
 import ../state/rooms
+import ./sharing { ShareButton }
 
 fn start_contest() {
   library.admit(editing.blank)
@@ -25,11 +26,11 @@ action delete_contest() {
 pub view Toolbar() {
   <div class="row">
     <ContestMenu/>
+    <ShareButton/>
     <button class="primary" on.click={start_contest()}>
       <Icon name={icons.plus}/>"New contest"
     </button>
   </div>
-  <dialog.ConfirmDialog/>
 }
 
 view ContestMenu() {

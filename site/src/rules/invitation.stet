@@ -1,0 +1,15 @@
+// A contest and a balance, packed into the end of a link.
+import codec
+import json { Json }
+import ./balance { Balance }
+import ./contest { Contest }
+
+pub data Invitation { show: Contest, at: Balance }
+Invitation is Json
+
+pub fn Invitation.packed(self) -> Text { codec.base64_url(json.encode(self)) }
+
+// Returns none for a link that's been cut short, or that breaks any limit on a contest.
+pub fn unpack(text: Str) -> Invitation? {
+  json.try_decode<Invitation>(try (try codec.from_base64(text)).utf8())
+}
