@@ -34,9 +34,23 @@ main { display: grid; grid-template-columns: minmax(0, 5fr) minmax(0, 7fr); gap:
 .exhibit [role="tabpanel"] { margin: 0; padding: 0 }
 .exhibit h2 { margin: 0; font-size: 1.4rem; font-weight: 500; overflow-wrap: anywhere }
 
+.weighing { position: sticky; top: 12px }
+
+/* In one column, the wall comes straight after the window, so that a drag can be seen to move it. */
 @media (max-width: 860px) {
-  .gallery { padding: 12px }
-  main { grid-template-columns: minmax(0, 1fr); gap: 12px }
+  .gallery { padding: 10px 12px 20px }
+  main { grid-template-columns: minmax(0, 1fr); gap: 6px; margin-top: 8px }
+  .weighing { display: contents }
+  .weighing > svg { max-width: max(270px, 36vh); margin: 0 auto }
+  .weighing > .sliders { order: 1 }
+}
+
+@media (max-width: 600px) {
+  .masthead { justify-content: center; gap: 6px }
+  .masthead p { display: none }
+  .masthead .row { --gap: 6px }
+  .masthead .row > button { padding-inline: 10px; font-size: 0.9rem }
+  .exhibit h2 { font-size: 1.1rem }
 }
 
 /* The box of pictures that opens from a contestant's portrait in the studio. */

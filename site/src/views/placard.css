@@ -27,3 +27,11 @@ p { margin: 3px 0 0; font-size: 0.95rem }
 .aside { font-style: italic; opacity: 0.8 }
 button { position: absolute; top: 6px; right: 6px; color: inherit }
 button:hover { background: #0002 }
+
+@media (max-width: 600px) {
+  .placard { padding: 8px 12px }
+  .verdict h3 { padding-right: 28px }
+  h3 { font-size: 1.05rem }
+  p { font-size: 0.85rem }
+  button { top: 2px; right: 2px }
+}

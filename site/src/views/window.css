@@ -3,14 +3,14 @@
 
 .stone { fill: #1a1220; stroke: var(--gold); stroke-width: 3; stroke-linejoin: round }
 .studs { fill: none; stroke: var(--gold); stroke-width: 5; stroke-linecap: round; stroke-dasharray: 0 14.85 }
-.corner { fill: var(--cream); font: italic 25px var(--font-heading) }
+.corner { fill: var(--cream); font-style: italic }
 
 .shard { stroke: #1a1220; stroke-opacity: 0.4; stroke-width: 1.2; stroke-linejoin: round }
 .leading { stroke: #1a1220; stroke-width: 5; stroke-linejoin: round }
 .seam { fill: none; stroke-linecap: round; stroke-linejoin: round }
 
-.pane { filter: brightness(0.86); transition: filter 0.25s }
-.pane.lit { filter: brightness(1.3) saturate(1.15) }
+.pane { filter: brightness(0.84); transition: filter 0.25s }
+.pane.lit { filter: brightness(1.16) saturate(1.25) }
 
 .ring { pointer-events: none; filter: drop-shadow(0 2px 3px #000c) }
 .ring .rim { fill: #ffffff14; stroke: #fff3cf; stroke-width: 4 }

@@ -87,9 +87,14 @@ view Surround() {
   </defs>
   <path class="stone" d="M250,-36 531,451 -31,451Z"/>
   <path class="studs" d="M250,-20 517.3,443 -17.3,443Z"/>
-  <text class="corner" x="250" y="-50" text-anchor="middle">{library.current.quality(0)}</text>
-  <text class="corner" x="-32" y="482">{library.current.quality(1)}</text>
-  <text class="corner" x="532" y="482" text-anchor="end">{library.current.quality(2)}</text>
+  <Corner name={library.current.quality(0)} x="250" y="-50" text-anchor="middle"/>
+  <Corner name={library.current.quality(1)} x="-32" y="482"/>
+  <Corner name={library.current.quality(2)} x="532" y="482" text-anchor="end"/>
+}
+
+// A long name is set smaller, so that the two along the bottom don't meet.
+view Corner(name: Str, ...text) {
+  <text class="corner" font-size={min(27, 520 / max(name.char_count(), 1))} ...>{name}</text>
 }
 
 view Glass(pane: Pane, is_lit: Bool) {
