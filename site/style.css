@@ -10,7 +10,10 @@
   --font-sans: var(--font-heading);
   --font-size: 17px;
   --radius: 6px;
+}
 
+/* The gallery is always dark, whatever the device prefers, so that the glass glows. */
+:root:has(.dark) {
   --background: var(--night);
   --foreground: var(--cream);
   --card: #211829;

@@ -14,13 +14,17 @@
 .rail { position: relative }
 
 .sitter {
-  all: unset;
+  padding: 0;
+  outline: none;
+  background: none;
   cursor: pointer;
   --glide: 0.5s cubic-bezier(0.3, 0.9, 0.35, 1);
   position: absolute;
+  top: 0;
+  left: 0;
   display: block;
   translate: -50% 0;
-  transition: left var(--glide), top var(--glide), width var(--glide), filter 0.3s;
+  transition: transform var(--glide), filter 0.3s;
 }
 .sitter.first { z-index: 1 }
 
@@ -32,13 +36,13 @@
   aspect-ratio: 4 / 5;
   background: linear-gradient(135deg, #f9e6a4, #b8862f 28%, #f1d37e 50%, #96681f 76%, #dcb35a);
   box-shadow: inset 0 0 0 1px #5c3d0e, inset 0 0 0 0.35cqw #f6dd9288, 0 0.8cqw 1.4cqw #000a;
-  transition: width var(--glide), box-shadow 0.4s, rotate 0.3s;
-  transform-origin: top;
+  transition: scale var(--glide), rotate 0.3s;
+  transform-origin: bottom;
 }
 .first .frame { box-shadow: inset 0 0 0 1px #5c3d0e, inset 0 0 0 0.5cqw #f6dd92aa, 0 0.5cqw 4cqw #ffd98a88 }
 
 .sitter:hover .frame { rotate: -2.5deg }
-.sitter:focus-visible .frame, .chosen .frame { outline: 2px solid var(--cream); outline-offset: 3px }
+.sitter:focus-visible .frame, .chosen .frame { outline: 3px solid var(--cream); outline-offset: 4px }
 
 .cut-0 { border-radius: 50% }
 .cut-1 { border-radius: 2% }
@@ -57,7 +61,7 @@
   position: absolute;
   bottom: 96%;
   left: 50%;
-  width: min(34%, 9cqw);
+  width: 29%;
   translate: -50% 0;
   fill: #f8d559;
   stroke: #5c3d0e;
@@ -70,7 +74,7 @@
 
 .ribbon {
   position: absolute;
-  bottom: 4%;
+  bottom: calc(100% + 0.6cqw);
   left: 50%;
   padding: 0.1em 1.1em;
   clip-path: polygon(0 0, 100% 0, 93% 50%, 100% 100%, 0 100%, 7% 50%);
@@ -85,6 +89,7 @@
 }
 
 .plate {
+  position: relative;
   display: grid;
   width: fit-content;
   max-width: 98%;

@@ -6,6 +6,9 @@ import ../rules/ranking { Standing }
 import ../state/library
 import ../state/viewing
 
+// Every frame is laid out at this width and then scaled, which is much cheaper to animate.
+const frame_width = 20.0
+
 fn wall_for_screen() -> hanging.Wall {
   if Window.matches_media("(max-width: 600px)") { :narrow } else { :wide }
 }
@@ -42,22 +45,25 @@ view Framed(sitter: Contestant, spot: Spot) {
   standing = spot.standing
 
   <button
-    class="sitter"
+    class="plain sitter"
     class.chosen={viewing.finding?.who == standing.who}
     class.blocker={viewing.blockers.has(standing.who)}
     class.first={standing.place == 1}
     data-name={sitter.label()}
-    style.left="{spot.x}cqw"
-    style.top="{spot.base}cqw"
+    style.transform="translate({spot.x}cqw, {spot.base}cqw)"
     style.width="{spot.width}cqw"
     aria-label="Flatter {sitter.label()}, {standing.label()} with {standing.score.exact()}"
     on.click={viewing.flatter(standing.who)}
   >
-    <span class="frame cut-{Int(sitter.glass) % 3}" style.width="{spot.frame}cqw">
+    <span
+      class="frame cut-{Int(sitter.glass) % 3}"
+      style.width="{frame_width}cqw"
+      style.scale="{spot.frame / frame_width}"
+    >
       <Portrait subject={library.current.subject} sitter={sitter} mood={mood_of(standing)}/>
       if standing.place == 1 { <Crown/> }
-      if viewing.blockers.has(standing.who) { <span class="ribbon">"In the way"</span> }
     </span>
+    if viewing.blockers.has(standing.who) { <span class="ribbon">"In the way"</span> }
     <span class="plate">
       <span class="name">{sitter.label()}</span>
       <span class="standing">"{standing.label()} · {standing.score.exact()}"</span>
