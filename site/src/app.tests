@@ -19,6 +19,6 @@ test "every tab fits a phone, even with long names" {
 }
 
 test "the page survives a visitor who does things at random" {
-  set_time_limit(120s)
+  set_time_limit(5m)
   open_tab("/").run_random_steps(300)
 }

@@ -31,10 +31,6 @@ pub fn is_first(marks: Marks, field: [Marks], at: Balance) -> Bool {
   field.all(rival => points(rival, at) <= points(marks, at))
 }
 
-pub fn leaders(field: [Marks], at: Balance) -> List<Size> {
-  standings(field, at).filter(standing => standing.place == 1).map(standing => standing.who)
-}
-
 pub data Standing { who: Size, score: Fraction, place: Int, is_tied: Bool }
 
 pub fn Standing.label(self) -> Text {
@@ -54,6 +50,11 @@ table ordinal_suffix(place: Int) -> Str {
 pub fn standing_of(who: Size, field: [Marks], at: Balance) -> Standing {
   require who < field.size
   claim (result.place == 1) == is_first(field[who], field, at)
+  claim result.is_tied == any other in 0..field.size {
+    other != who and score(field[other], at) == score(field[who], at)
+  }
+
+  claim result.who == who and result.score == score(field[who], at)
 
   own = points(field[who], at)
   Standing {

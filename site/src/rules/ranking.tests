@@ -1,5 +1,9 @@
 const field: List<Marks> = [[2, 2, 2], [9, 3, 0], [4, 4, 4], [5, 6, 7]]
 
+fn leaders(at: Balance) -> List<Size> {
+  standings(field, at).filter(standing => standing.place == 1).map(standing => standing.who)
+}
+
 test "a score is the weighted average of the marks" {
   expect score([9, 3, 1], Balance { parts: [50, 30, 20] }).exact() == "5.6"
 }
@@ -10,8 +14,8 @@ test "those who are level share a place, and the next place is skipped" {
 }
 
 test "a tie at sevenths is found, and so is a lead of a millionth" {
-  expect leaders(field, Balance { parts: [3, 4, 0] }) == [1, 3]
-  expect leaders(field, Balance { parts: [750_001, 1_000_000, 0] }) == [1]
+  expect leaders(Balance { parts: [3, 4, 0] }) == [1, 3]
+  expect leaders(Balance { parts: [750_001, 1_000_000, 0] }) == [1]
 }
 
 expect standings([], balance.even).is_empty()

@@ -32,6 +32,8 @@ test "twins have the same territory" {
 
 test "whoever is first anywhere has territory" (field: [Marks; 6]) {
   for at in balance.all_with_total(6) {
-    for who in ranking.leaders(field, at) { expect not corners(field[who], field).is_empty() }
+    for marks in field.filter(it => is_first(it, field, at)) {
+      expect not corners(marks, field).is_empty()
+    }
   }
 }

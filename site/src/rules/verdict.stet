@@ -32,6 +32,13 @@ pub fn judge(marks: Marks, field: [Marks]) -> Verdict {
     }
   }
 
+  // Whoever is said to outclass the contestant is ahead at every balance.
+  claim if result is :outclassed(rivals) {
+    every who in rivals {
+      every at: Balance { points(field[who], at) > points(marks, at) }
+    }
+  }
+
   better = betters(marks, field)
   if not better.is_empty() { return :outclassed(better) }
   if flattering_balance(marks, field) is some(at) { return :flattered(at) }

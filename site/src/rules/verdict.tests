@@ -1,3 +1,5 @@
+import random
+
 const specialists: List<Marks> = [[9, 0, 0], [0, 9, 0], [0, 0, 9]]
 
 fn among_specialists(marks: Marks) -> Verdict { judge(marks, specialists + [marks]) }
@@ -36,7 +38,7 @@ fn check_verdicts(field: [Marks]) {
 
     // Anyone who has a pane is offered a win outright, apart from their twins.
     if verdict is :flattered(at) and corners.size >= 3 {
-      expect ranking.leaders(field, at).all(who => field[who] == marks)
+      expect field.all(rival => rival == marks or points(rival, at) < points(marks, at))
     }
 
     // No member of a blend is blamed needlessly.
@@ -60,4 +62,15 @@ test "there's always a verdict in a close contest" (drawn: [(Mark, Mark, Bool); 
   }
 
   check_verdicts(field)
+}
+
+// Generated marks lean toward the ends of their range, so these are drawn evenly.
+test "there's always a verdict, whatever the size of the contest" {
+  set_time_limit(120s)
+  var dice = random.new(1)
+  for round in 0..1200 {
+    var field = List<Marks>()
+    for _ in 0..=round % 12 { field.push([dice.below(11), dice.below(11), dice.below(11)]) }
+    check_verdicts(field)
+  }
 }
