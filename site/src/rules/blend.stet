@@ -47,13 +47,14 @@ pub proof fn a_member_is_ahead(blend: Blend, marks: Marks, field: [Marks], at: B
   }
 }
 
-// Finds a blend that beats these marks on all three qualities, and has as few members as it can. It
-// needs a field of three or more.
+// Finds a blend that beats these marks on all three qualities, and has as few members as it can.
+// The window is shown divided among the members, so each has to be someone who really has
+// territory.
 pub fn find(marks: Marks, field: [Marks]) -> Blend? {
   claim if result is some(blend) { blend.beats(marks, field) }
 
   var found = List<Blend>()
-  for rivals in trios(field.size) {
+  for rivals in trios(territory.contenders(field)) {
     for recipe in promising_recipes(rivals, marks, field) {
       blend = Blend { rivals, recipe }
       if blend.beats(marks, field) { found.push(blend) }
@@ -63,11 +64,12 @@ pub fn find(marks: Marks, field: [Marks]) -> Blend? {
   simplified(try found.min_by(blend => (blend.members().size, blend.recipe.total())), marks, field)
 }
 
-fn trios(count: Size) -> List<[Size; 3]> {
+// A trio may repeat someone, since there may be fewer than three to choose from.
+fn trios(choices: [Size]) -> List<[Size; 3]> {
   var found = List<[Size; 3]>()
-  for a in 0..count {
-    for b in a + 1..count {
-      for c in b + 1..count { found.push([a, b, c]) }
+  for a in 0..choices.size {
+    for b in a..choices.size {
+      for c in b..choices.size { found.push([choices[a], choices[b], choices[c]]) }
     }
   }
 

@@ -14,3 +14,8 @@ test "no blend beats someone who can draw level" {
   field: List<Marks> = [[9, 0, 0], [0, 9, 0], [0, 0, 9], [3, 3, 3]]
   expect find(field[3], field) is none
 }
+
+test "a rival who is outclassed is left out, though they would do" {
+  field: List<Marks> = [[4, 4, 4], [8, 1, 5], [1, 8, 5], [10, 2, 6]]
+  expect find(field[0], field)?.members() == [2, 3]
+}

@@ -50,6 +50,16 @@ pub fn corners(marks: Marks, field: [Marks]) -> List<Balance> {
   crossings(field.map(rival => border(marks, rival))).filter(at => is_first(marks, field, at))
 }
 
+// Everyone who has some territory.
+pub fn contenders(field: [Marks]) -> List<Size> {
+  var found = List<Size>()
+  for who, marks in field {
+    if not corners(marks, field).is_empty() { found.push(who) }
+  }
+
+  found
+}
+
 // Whoever is first at two balances is first at any mixture of them, so a territory can be filled in
 // from its corners.
 pub proof fn first_between(

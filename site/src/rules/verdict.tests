@@ -41,9 +41,10 @@ fn check_verdicts(field: [Marks]) {
       expect field.all(rival => rival == marks or points(rival, at) < points(marks, at))
     }
 
-    // No member of a blend is blamed needlessly.
+    // No member of a blend is blamed needlessly, or is given glass that they have no right to.
     if verdict is :outflanked(_) {
       for excused in verdict.blockers() {
+        expect not territory.corners(field[excused], field).is_empty()
         others = verdict.blockers().filter(who => who != excused).map(who => field[who])
         expect not territory.corners(marks, others).is_empty()
       }

@@ -83,7 +83,7 @@ pub fn remedy(show: Contest, who: Size) -> Text {
 }
 
 pub fn challenge(field: [Marks]) -> Text {
-  hopeless = field.count(marks => territory.corners(marks, field).is_empty())
+  hopeless = field.size - territory.contenders(field).size
   if hopeless == 0 {
     return "Everyone here is first, or level for first, somewhere."
   }
