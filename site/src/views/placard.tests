@@ -106,3 +106,20 @@ test "the glass shows only the blockers while the visitor tries other balances" 
 test "the placard counts those who can't be helped" {
   expect placard(open_tab("/"))[2] == "No flattery can help 2 of these 9. Can you tell which?"
 }
+
+test "asking about someone who can't be helped stops a glide" {
+  tab = open_tab("/")
+  tab.click(sitter("Lady Quill"))
+  wait(300ms)
+  tab.click(sitter("Lord Dreary"))
+  stopped_at = weights(tab)
+  wait(1s)
+  expect weights(tab) == stopped_at
+}
+
+test "going to edit the contest brings back the whole window" {
+  tab = open_tab("/")
+  tab.click(sitter("Lord Dreary"))
+  tab.click("Edit")
+  expect tab.count(css(".pane")) == 7
+}

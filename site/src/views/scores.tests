@@ -9,6 +9,7 @@ fn row(tab: BrowserTab, number: Int) -> List<Text> {
 test "the table has everyone's marks, exact score and territory, and follows the balance" {
   tab = open_tab("/")
   tab.click("Scores")
+  expect tab.texts(css("thead th"))[2..5] == ["Wit", "Looks", "Fortune"]
   expect row(tab, 9) == ["Lord Dreary", "9th", "5", "3", "2", "3⅓", "None"]
   tab.click("Flatter Lady Quill")
   wait(1s)

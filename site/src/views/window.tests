@@ -56,5 +56,6 @@ test "the latest finger has the ring, and a canceled touch lets it go" {
 test "each pane has its owner's face, which beams while they lead" {
   tab = open_tab("/")
   expect tab.count(css(".medallion")) == 7
+  expect tab.attribute(css("[data-owners='Baron Bullion'] .medallion rect"), "fill") == "#f0b020"
   expect tab.attribute(css(".pane:has([data-mood=beaming])"), "data-owners") == "Dame Prudence"
 }
