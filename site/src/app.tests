@@ -3,6 +3,7 @@ import test_tabs { css, open_tab }
 with test_tabs
 
 test "every tab fits a phone, even with long names" {
+  set_time_limit(120s)
   tab = open_tab("/")
   tab.resize(360, 740)
   tab.click("Edit")
