@@ -8,6 +8,11 @@ pub const top_mark = 10
 pub type Mark = Int where 0 <= it <= top_mark
 pub type Marks = [Mark; 3]
 
+// Whether a rival has a higher mark for all three qualities.
+pub spec fn outclasses(rival: Marks, marks: Marks) -> Bool {
+  every quality in 0..3 { rival[quality] > marks[quality] }
+}
+
 // A score, multiplied by the balance's total so that it's a whole number.
 pub fn points(marks: Marks, at: Balance) -> Int {
   marks[0] * at.parts[0] + marks[1] * at.parts[1] + marks[2] * at.parts[2]
@@ -49,6 +54,8 @@ table ordinal_suffix(place: Int) -> Str {
 // Those who are level share a place, and the places after them are skipped, as in 1, 2, 2, 4.
 pub fn standing_of(who: Size, field: [Marks], at: Balance) -> Standing {
   require who < field.size
+  claim result.place
+    == 1 + field.count(rival => score(rival, at).numerator > score(field[who], at).numerator)
   claim (result.place == 1) == is_first(field[who], field, at)
   claim result.is_tied == any other in 0..field.size {
     other != who and score(field[other], at) == score(field[who], at)

@@ -1,7 +1,7 @@
 // What the gallery says when it's asked to flatter a contestant.
 import ./balance { Balance, Quality }
 import ./blend { Blend }
-import ./ranking { Mark, Marks, is_first, points }
+import ./ranking { Mark, Marks, is_first, outclasses, points }
 import ./territory
 import ./triangle
 
@@ -30,6 +30,12 @@ pub fn judge(marks: Marks, field: [Marks]) -> Verdict {
     every at: Balance {
       any who in result.blockers() { points(field[who], at) > points(marks, at) }
     }
+  }
+
+  // If any rivals are better on all three qualities, then just those are named, once each.
+  claim (result is :outclassed(_)) == any rival in field { outclasses(rival, marks) }
+  claim if result is :outclassed(rivals) {
+    rivals == range_list(0, field.size).filter(who => outclasses(field[who], marks))
   }
 
   // Whoever is said to outclass the contestant is ahead at every balance.
