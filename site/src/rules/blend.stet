@@ -47,9 +47,9 @@ pub proof fn a_member_is_ahead(blend: Blend, marks: Marks, field: [Marks], at: B
   }
 }
 
-// Finds a blend that beats these marks on all three qualities, and has as few members as it can.
-// The window is shown divided among the members, so each has to be someone who really has
-// territory.
+// Finds a blend that beats these marks on all three qualities. The window is shown divided among
+// the members, so each has to be someone who really has territory. Of such blends, it has the
+// fewest.
 pub fn find(marks: Marks, field: [Marks]) -> Blend? {
   claim if result is some(blend) { blend.beats(marks, field) }
 

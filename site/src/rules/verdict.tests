@@ -30,6 +30,19 @@ test "the mark that's needed is the least that draws level somewhere" {
   expect mark_needed([0, 0, 0], 1, [[10, 10, 10]]) == 10
 }
 
+test "a smaller group is passed over if one of them has no territory" {
+  field: List<Marks> = [[9, 3, 2], [0, 5, 10], [6, 10, 0], [5, 7, 2], [3, 6, 5]]
+  expect judge(field[4], field).blockers() == [0, 1, 2]
+  expect territory.corners(field[4], [field[1], field[3]]).is_empty()
+  expect territory.corners(field[3], field).is_empty()
+}
+
+// Whether any two rivals who have territory leave none for these marks.
+fn has_two_in_the_way(marks: Marks, field: [Marks]) -> Bool {
+  holders = field.filter(rival => not territory.corners(rival, field).is_empty())
+  holders.any(one => holders.any(other => territory.corners(marks, [one, other]).is_empty()))
+}
+
 fn check_verdicts(field: [Marks]) {
   for marks in field {
     corners = territory.corners(marks, field)
@@ -43,6 +56,7 @@ fn check_verdicts(field: [Marks]) {
 
     // No member of a blend is blamed needlessly, or is given glass that they have no right to.
     if verdict is :outflanked(_) {
+      expect verdict.blockers().size == if has_two_in_the_way(marks, field) { 2 } else { 3 }
       for excused in verdict.blockers() {
         expect not territory.corners(field[excused], field).is_empty()
         others = verdict.blockers().filter(who => who != excused).map(who => field[who])
