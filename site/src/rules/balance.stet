@@ -1,5 +1,6 @@
 // A balance is one way of weighting the three qualities.
 import ./fraction { Fraction, common_divisor }
+import ./proofs/fences { Triple }
 
 // The weights are percentages, so this is what they add up to.
 pub const whole = 100
@@ -19,6 +20,8 @@ pub const even = Balance { parts: [1, 1, 1] }
 
 pub fn Balance.total(self) -> Int { @parts[0] + @parts[1] + @parts[2] }
 
+pub spec fn Balance.point(self) -> Triple { Triple { a: @parts[0], b: @parts[1], c: @parts[2] } }
+
 pub fn Balance.weight(self, quality: Quality) -> Fraction {
   Fraction { numerator: whole * @parts[quality], denominator: @total() }
 }
@@ -33,6 +36,12 @@ pub proof fn weights_add_up_to_100(balance: Balance) {
 
 // The same balance in its lowest terms, so that `==` can tell whether two are one point.
 pub fn Balance.reduced(self) -> Balance {
+  claim any scale: Int {
+    scale > 0 and every q in 0..3 { @parts[q] == scale * result.parts[q] }
+  }
+
+  claim never panics
+
   [a, b, c] = @parts
   divisor = common_divisor(a, common_divisor(b, c))
   Balance { parts: [a / divisor, b / divisor, c / divisor] }

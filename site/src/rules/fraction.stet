@@ -28,7 +28,21 @@ fn mixed_number(units: Int, above: Int, below: Int) -> Text {
 }
 
 pub fn common_divisor(a: Int, b: Int) -> Int {
+  require a >= 0, b >= 0
+  claim if a > 0 or b > 0 { result > 0 and a % result == 0 and b % result == 0 }
+  claim if a == 0 and b == 0 { result == 0 }
+  claim never panics
+  claim terminates
+
   var divisor = a, rest = b
-  while rest != 0 { (divisor, rest) = (rest, divisor % rest) }
+  while rest != 0 {
+    invariant divisor >= 0 and rest >= 0 and (divisor > 0 or rest > 0) == (a > 0 or b > 0)
+    invariant every d: Int {
+      if d > 0 and divisor % d == 0 and rest % d == 0 { a % d == 0 and b % d == 0 }
+    }
+
+    (divisor, rest) = (rest, divisor % rest)
+  }
+
   divisor
 }
