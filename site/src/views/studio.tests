@@ -115,3 +115,15 @@ test "Undo can't overwrite another contest, or another tab's work" {
 
   expect tab.is_disabled("Undo")
 }
+
+test "the mark that the placard asks for earns some glass, and one less doesn't" {
+  tab = open_tab("/")
+  tab.click(sitter("Lord Dreary"))
+  (quality, needed) = each(("Wit", 10), ("Looks", 10), ("Fortune", 9))
+  expect placard(tab)[3].contains("{needed} for {quality}")
+  tab.click("Edit")
+  tab.type("{quality} of Lord Dreary", "{needed - 1}")
+  expect tab.count(css("[data-owners*='Dreary']")) == 0
+  tab.type("{quality} of Lord Dreary", "{needed}")
+  expect tab.count(css("[data-owners*='Dreary']")) == 1
+}
