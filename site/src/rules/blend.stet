@@ -3,7 +3,7 @@
 import ./balance { Balance, Quality }
 import ./fraction { Fraction }
 import ./ranking { Marks, points, score }
-import ./territory
+import ./territory { has_territory }
 
 // The recipe says how many parts of each rival go in. One who gets none isn't a member.
 pub data Blend { rivals: [Size; 3], recipe: Balance }
@@ -24,6 +24,8 @@ fn Blend.beats_on(self, quality: Quality, marks: Marks, field: [Marks]) -> Bool 
 }
 
 pub fn Blend.beats(self, marks: Marks, field: [Marks]) -> Bool {
+  claim never panics
+
   if @rivals.any(rival => rival >= field.size) { return false }
   @beats_on(0, marks, field) and @beats_on(1, marks, field) and @beats_on(2, marks, field)
 }
@@ -52,6 +54,9 @@ pub proof fn a_member_is_ahead(blend: Blend, marks: Marks, field: [Marks], at: B
 // fewest.
 pub fn find(marks: Marks, field: [Marks]) -> Blend? {
   claim if result is some(blend) { blend.beats(marks, field) }
+  claim if result is some(blend) {
+    every who in blend.rivals { has_territory(field[who], field) }
+  }
 
   var found = List<Blend>()
   for rivals in trios(territory.contenders(field)) {
@@ -66,6 +71,10 @@ pub fn find(marks: Marks, field: [Marks]) -> Blend? {
 
 // A trio may repeat someone, since there may be fewer than three to choose from.
 fn trios(choices: [Size]) -> List<[Size; 3]> {
+  claim every trio in result {
+    every who in trio { choices.has(who) }
+  }
+
   var found = List<[Size; 3]>()
   for a in 0..choices.size {
     for b in a..choices.size {
@@ -91,6 +100,7 @@ fn promising_recipes(rivals: [Size; 3], marks: Marks, field: [Marks]) -> List<Ba
 // People can picture "2 parts to 1" more easily than "13 parts to 7".
 fn simplified(blend: Blend, marks: Marks, field: [Marks]) -> Blend {
   claim if blend.beats(marks, field) { result.beats(marks, field) }
+  claim result.rivals == blend.rivals and result.members() == blend.members()
 
   for total in 1..=12 {
     for recipe in balance.all_with_total(total) {

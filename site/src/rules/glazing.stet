@@ -1,9 +1,10 @@
 // Turns the territories into the panes of a stained-glass window.
 import ./balance { Balance }
 import ./polygon { Polygon }
-import ./ranking { Marks }
-import ./territory
+import ./ranking { Marks, outclasses }
+import ./territory { has_territory }
 import ./triangle
+import ./verdict
 
 // A pane has several owners if they're level all over it, as twins are.
 pub data Pane { owners: List<Size>, shape: Polygon }
@@ -11,12 +12,54 @@ pub data Pane { owners: List<Size>, shape: Polygon }
 // A line, a point, or a pane so thin that the lead around its neighbors would hide it.
 pub fn Pane.is_sliver(self) -> Bool { @shape.clearance() < 4.0 }
 
+type Corners = List<Balance> where not it.is_empty()
+
+// In this order, two territories are the same just if their lists of corners are.
+fn corners_in_order(marks: Marks, field: [Marks]) -> List<Balance> {
+  claim is_permutation(result, territory.corners(marks, field))
+  claim result.is_empty() == not has_territory(marks, field)
+  claim never panics
+
+  territory.corners(marks, field).sorted_by(at => (at.parts[0], at.parts[1], at.parts[2]))
+}
+
 // Slivers come last, with points last of all, so that they're drawn on top.
-pub fn panes(field: [Marks]) -> List<Pane> {
-  var owners_of = Map<List<Balance>, List<Size>>()
+fn panes(field: [Marks]) -> List<Pane> {
+  // Only those who are first somewhere have glass, and it's cut to the corners of their territory.
+  claim every pane in result {
+    not pane.owners.is_empty() and every who in pane.owners {
+      who < field.size
+        and has_territory(field[who], field)
+        and identical(pane.shape, triangle.outline(corners_in_order(field[who], field)))
+    }
+  }
+
+  // All of them have some.
+  claim every who in 0..field.size {
+    if has_territory(field[who], field) {
+      any pane in result { pane.owners.has(who) }
+    }
+  }
+
+  claim never panics
+
+  var owners_of = Map<Corners, List<Size>>()
   for who, marks in field {
-    corners =
-      territory.corners(marks, field).sorted_by(at => (at.parts[0], at.parts[1], at.parts[2]))
+    invariant every corners, owners in owners_of {
+      not owners.is_empty() and every owner in owners {
+        owner < who
+          and has_territory(field[owner], field)
+          and corners == corners_in_order(field[owner], field)
+      }
+    }
+
+    invariant every done in 0..who {
+      if has_territory(field[done], field) {
+        owners_of.get(corners_in_order(field[done], field)) is some(owners) and owners.has(done)
+      }
+    }
+
+    corners = corners_in_order(marks, field)
     if not corners.is_empty() { owners_of.get_or_insert(corners, []).push(who) }
   }
 
@@ -26,9 +69,72 @@ pub fn panes(field: [Marks]) -> List<Pane> {
 }
 
 // The panes that there would be if only these contestants took part.
-pub fn panes_among(chosen: [Size], field: [Marks]) -> List<Pane> {
-  panes(chosen.map(who => field[who]))
-    .map(pane => Pane { ..pane, owners: pane.owners.map(i => chosen[i]) })
+fn panes_among(chosen: [Size], field: [Marks]) -> List<Pane> {
+  require every who in chosen { who < field.size }
+  spec few = chosen.map(who => field[who])
+  claim every pane in result {
+    not pane.owners.is_empty() and every who in pane.owners {
+      chosen.has(who)
+        and has_territory(field[who], few)
+        and identical(pane.shape, triangle.outline(corners_in_order(field[who], few)))
+    }
+  }
+
+  claim every who in chosen {
+    if has_territory(field[who], few) {
+      any pane in result { pane.owners.has(who) }
+    }
+  }
+
+  claim never panics
+
+  among = panes(chosen.map(who => field[who]))
+  prove every pane in among {
+    every i in pane.owners { i < chosen.size }
+  }
+
+  among.map(pane => Pane { ..pane, owners: pane.owners.map(i => chosen[i]) })
+}
+
+// While a verdict names some rivals, the glass is divided among just them.
+pub fn window(blockers: [Size], field: [Marks]) -> List<Pane> {
+  require every who in blockers { who < field.size }
+  claim identical(
+    result,
+    if blockers.is_empty() { panes(field) } else { panes_among(blockers, field) },
+  )
+
+  // Nobody who is beaten on all three qualities has glass. `judge` claims this of its blockers.
+  claim if verdict.has_its_betters(blockers, field) {
+    every pane in result {
+      every who in pane.owners {
+        every rival in field { not outclasses(rival, field[who]) }
+      }
+    }
+  }
+
+  prove every marks in field {
+    every rival in field {
+      if outclasses(rival, marks) { not has_territory(marks, field) }
+    }
+  } by {
+    territory.the_outclassed_have_none(marks, rival, field)
+  }
+
+  if blockers.is_empty() { return panes(field) }
+
+  spec few = blockers.map(who => field[who])
+  prove every who in blockers {
+    every other in 0..field.size {
+      if blockers.has(other) and outclasses(field[other], field[who]) {
+        not has_territory(field[who], few)
+      }
+    }
+  } by {
+    territory.the_outclassed_have_none(field[who], field[other], few)
+  }
+
+  panes_among(blockers, field)
 }
 
 pub data Shard { owner: Size, shape: Polygon }
@@ -37,6 +143,8 @@ const shard_width = 64.0
 
 // Cuts a pane into two rings of shards around its center, and deals them out among its owners.
 pub fn Pane.shards(self) -> List<Shard> {
+  claim every shard in result { @owners.has(shard.owner) }
+
   center = @shape.center()
   var pieces = List<Polygon>()
   for (from, to) in @shape.edges() {

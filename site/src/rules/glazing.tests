@@ -1,3 +1,5 @@
+import ./helpers { covers }
+
 test "twins share a pane, a point comes last, and someone who is never first has none" {
   field: List<Marks> = [[3, 3, 3], [9, 0, 0], [1, 1, 1], [0, 9, 0], [9, 0, 0], [0, 0, 9]]
   expect panes(field).map(pane => pane.owners) == [[1, 4], [3], [5], [0]]
@@ -9,4 +11,27 @@ test "a pane's shards fill it, and each owner has some" (field: [Marks; 5]) {
     expect (shards.sum(shard => shard.shape.area()) - pane.shape.area()).abs() < 1e-6
     expect pane.owners.all(who => shards.any(shard => shard.owner == who))
   }
+}
+
+test "the glass at a balance belongs to whoever on show is best there, once each" (
+  field: [Marks; 6],
+) {
+  blockers = verdict.judge(field[0], field).blockers()
+  for chosen in [List<Size>(), blockers] {
+    on_show: List<Size> = if chosen.is_empty() { [0, 1, 2, 3, 4, 5] } else { chosen }
+    shown = window(chosen, field)
+    for at in balance.all_with_total(12) {
+      best = on_show.map(who => ranking.points(field[who], at)).max()
+      here = shown.filter(pane => covers(pane.shape, triangle.position(at)))
+      expect here.flat_map(pane => pane.owners).sorted()
+        == on_show.filter(who => ranking.points(field[who], at) == best)
+    }
+  }
+}
+
+test "a rival who is in the way has no glass if they're outclassed themselves" {
+  field: List<Marks> = [[1, 1, 1], [5, 5, 5], [0, 0, 10], [6, 6, 6], [9, 2, 2]]
+  blockers = verdict.judge(field[0], field).blockers()
+  expect blockers == [1, 3, 4]
+  expect window(blockers, field).map(pane => pane.owners) == [[3], [4]]
 }

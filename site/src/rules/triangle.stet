@@ -21,7 +21,13 @@ pub fn balance_at(point: Point) -> Balance {
   Balance { parts: [top, whole - top - right, right] }
 }
 
-pub fn outline(corners: [Balance]) -> Polygon { Polygon(corners.map(position)) }
+pub fn outline(corners: [Balance]) -> Polygon {
+  require not corners.is_empty()
+  claim is_permutation(result.points, corners.map(position))
+  claim never panics
+
+  Polygon(corners.map(position))
+}
 
 // How much of the triangle this covers, as a percentage.
 pub fn share(shape: Polygon) -> F64 { 100.0 * shape.area() / (side * height / 2.0) }

@@ -1,3 +1,4 @@
+import ./helpers { covers }
 import ./ranking { Marks }
 import ./territory
 
@@ -22,14 +23,6 @@ test "the territories' shares make up the whole triangle, if twins count once" (
   }
 
   expect (covered - 100.0).abs() < 1e-6
-}
-
-fn covers(shape: Polygon, point: Point) -> Bool {
-  shape.edges().all(((from, to)) => if shape.has_area() {
-    (to.x - from.x) * (point.y - from.y) - (to.y - from.y) * (point.x - from.x) > -1e-6
-  } else {
-    from.distance_to(point) + point.distance_to(to) < from.distance_to(to) + 1e-9
-  })
 }
 
 test "an outline covers just the balances at which its owner is first" (field: [Marks; 6]) {

@@ -21,6 +21,15 @@ pub fn Verdict.blockers(self) -> List<Size> {
   }
 }
 
+// Whoever outclasses a member of the group is in it too.
+pub spec fn has_its_betters(group: [Size], field: [Marks]) -> Bool {
+  every who in group {
+    who < field.size and every other in 0..field.size {
+      if outclasses(field[other], field[who]) { group.has(other) }
+    }
+  }
+}
+
 pub fn judge(marks: Marks, field: [Marks]) -> Verdict {
   // The offered balance really puts the contestant first, or level for first.
   claim if result is :flattered(at) {
@@ -39,6 +48,14 @@ pub fn judge(marks: Marks, field: [Marks]) -> Verdict {
   claim if result is :outclassed(rivals) {
     rivals == range_list(0, field.size).filter(who => outclasses(field[who], marks))
   }
+
+  // Otherwise everyone who is named has territory.
+  claim if result is :outflanked(_) {
+    every who in result.blockers() { has_territory(field[who], field) }
+  }
+
+  // So dividing the glass among those who are named gives none to anyone who is outclassed.
+  claim has_its_betters(result.blockers(), field)
 
   // Whoever is said to outclass the contestant is ahead at every balance.
   claim if result is :outclassed(rivals) {

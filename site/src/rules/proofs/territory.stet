@@ -63,3 +63,8 @@ proof fn no_corner_is_missed(
     prove height(Triple { a: 1, b: 1, c: 1 }, at.point()) > 0
   }
 }
+
+pub proof fn the_outclassed_have_none(marks: Marks, rival: Marks, field: [Marks]) {
+  require field.has(rival), ranking.outclasses(rival, marks)
+  claim not has_territory(marks, field)
+}
