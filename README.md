@@ -36,7 +36,7 @@ It's also proved that adding a contest to the saved ones changes none of the oth
 
 - A mark is a whole number from 0 to 10. A contest has from 1 to 12 contestants.
 - "Beaten on all three" means strictly. Someone who matches the best mark for one quality is level in that corner, and gets a bead there. Those with the same marks share a pane.
-- Drags and sliders move in whole percentages. An offer is in whole percentages too, if any will do. It's then the one nearest the middle of the territory.
+- Drags and sliders move in whole percentages. An offer has no tie that could be avoided. It's in whole percentages too, if any of those has no such tie, and is then the one of them nearest the middle of the territory. So a win outright in awkward fractions is preferred to a tie in whole percentages.
 - If any rivals beat someone on all three qualities, they're all named. Otherwise the page names two or three rivals who shut them out together. Each of those has territory, and no smaller group of rivals with territory would do. Another group of the same size might, and so might a smaller one that has someone with no territory in it. While that verdict is open, the glass is divided among just those rivals.
 - The size of a territory is the one figure that's rounded. A very thin one is drawn wider than it is, so that it can be seen.
 - Contests are saved in the browser, and all of its tabs show the same one. A link holds its whole contest, so nothing is sent to a server. Undo goes back only as far as the opening of the contest, or another tab's last change.

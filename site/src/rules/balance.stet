@@ -66,10 +66,20 @@ pub fn Balance.with_weight(self, quality: Quality, percent: Percent) -> Balance 
 // Every balance whose parts add up to `total`.
 pub fn all_with_total(total: Part) -> List<Balance> {
   require total > 0
+  claim every at: Balance { result.has(at) == (at.total() == total) }
 
   var found = List<Balance>()
-  for a in 0..=total {
-    for b in 0..=total - a { found.push(Balance { parts: [a, b, total - a - b] }) }
+  for a in 0..total + 1 {
+    invariant every at: Balance { found.has(at) == (at.total() == total and at.parts[0] < a) }
+
+    for b in 0..total - a + 1 {
+      invariant every at: Balance {
+        found.has(at)
+          == (at.total() == total and (at.parts[0] < a or (at.parts[0] == a and at.parts[1] < b)))
+      }
+
+      found.push(Balance { parts: [a, b, total - a - b] })
+    }
   }
 
   found

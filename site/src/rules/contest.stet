@@ -55,7 +55,12 @@ pub fn Contest.quality(self, quality: Quality) -> Text {
   or_else(@qualities[quality], "Quality {quality + 1}")
 }
 
-pub fn Contest.field(self) -> List<Marks> { @contestants.map(contestant => contestant.marks) }
+pub fn Contest.field(self) -> List<Marks> {
+  claim result.size == @contestants.size and result.size <= max_contestants
+  claim every who, contestant in @contestants { result[who] == contestant.marks }
+
+  @contestants.map(contestant => contestant.marks)
+}
 
 // Lists some contestants in a sentence, as in "Ada, Bo and Cy".
 pub fn Contest.names(self, which: [Size]) -> Text {

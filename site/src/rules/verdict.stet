@@ -1,6 +1,8 @@
 // What the gallery says when it's asked to flatter a contestant.
 import ./balance { Balance, Quality }
 import ./blend { Blend }
+import ./contest { max_contestants }
+import ./proofs/fences { Triple, height }
 import ./ranking { Mark, Marks, is_first, outclasses, points }
 import ./territory { has_territory }
 import ./triangle
@@ -30,11 +32,36 @@ pub spec fn has_its_betters(group: [Size], field: [Marks]) -> Bool {
   }
 }
 
+// Whether these marks are first, and level only with those who are level wherever they're first.
+spec fn has_no_needless_tie(at: Balance, marks: Marks, field: [Marks]) -> Bool {
+  is_first(marks, field, at) and every rival in field {
+    every other: Balance {
+      if is_first(marks, field, other) and points(marks, other) > points(rival, other) {
+        points(marks, at) > points(rival, at)
+      }
+    }
+  }
+}
+
+spec fn is_best_offer(at: Balance, marks: Marks, field: [Marks]) -> Bool {
+  has_no_needless_tie(at, marks, field) and every other: Balance {
+    if other.total() == 100 and has_no_needless_tie(other, marks, field) { at.total() == 100 }
+  }
+}
+
 pub fn judge(marks: Marks, field: [Marks]) -> Verdict {
+  require field.size <= max_contestants
+
+  // A balance is offered to just those who are first, or level for first, somewhere.
+  claim (result is :flattered(_)) == has_territory(marks, field)
+
   // The offered balance really puts the contestant first, or level for first.
   claim if result is :flattered(at) {
     every rival in field { points(marks, at) >= points(rival, at) }
   }
+
+  // No tie is offered that could be avoided, and whole percentages are offered if any are as good.
+  claim if result is :flattered(at) { is_best_offer(at, marks, field) }
 
   // Nobody is turned away who could be helped: at every balance, a rival who's blamed is ahead.
   claim if result is not :flattered(_) {
@@ -92,29 +119,55 @@ fn betters(marks: Marks, field: [Marks]) -> List<Size> {
 // Picks a balance near the middle of the territory, at which first place is shared with as few
 // rivals as it can be. It's in whole percentages if any will do.
 fn flattering_balance(marks: Marks, field: [Marks]) -> Balance? {
-  claim if result is some(at) { is_first(marks, field, at) }
+  require field.size <= max_contestants
+  claim (result is not none) == has_territory(marks, field)
+  claim if result is some(at) { is_best_offer(at, marks, field) }
+  claim never panics
 
   corners = territory.corners(marks, field)
   if corners.is_empty() { return none }
 
   inside = mixture_of(corners)
+  proof a_mixture_has_no_needless_tie(inside, corners, marks, field)
   fewest = level_with(marks, field, inside)
   center = triangle.outline(corners).center()
   round = balance.all_with_total(balance.whole)
     .filter(at => is_first(marks, field, at) and level_with(marks, field, at) == fewest)
     .min_by(at => triangle.position(at).distance_to(center))
-  offer = round else inside
-  if is_first(marks, field, offer) { offer } else { none }
+  prove every at: Balance {
+    (is_first(marks, field, at) and level_with(marks, field, at) == fewest)
+      == has_no_needless_tie(at, marks, field)
+  } by {
+    counting_ties_is_enough(inside, at, marks, field)
+  }
+
+  round else inside
 }
 
 // A point that has some of every corner in it, and so is on no border that can be avoided.
 fn mixture_of(corners: [Balance]) -> Balance {
+  proved require 1 <= corners.size <= 1000, every corner in corners { territory.is_coarse(corner) }
+  claim is_inside(result, corners)
+  claim never panics
+
   var parts: [balance.Part; 3] = [0; 3]
   for quality in 0..3 {
     parts[quality] = corners.sum(corner => corner.parts[quality])
   }
 
-  Balance { parts }.reduced()
+  prove parts[0] + parts[1] + parts[2] > 0 by {
+    heights_add_up(corners, Triple { a: 1, b: 1, c: 1 })
+  }
+
+  sum = Balance { parts }
+  prove every line: Triple {
+    height(line, sum.point()) == corners.sum(corner => height(line, corner.point()))
+  } by {
+    heights_add_up(corners, line)
+  }
+
+  prove is_inside(sum, corners)
+  sum.reduced()
 }
 
 fn level_with(marks: Marks, field: [Marks], at: Balance) -> Size {

@@ -16,6 +16,33 @@ test "someone who is level at only one point is offered just that point" {
   expect judge(field[3], field) == :flattered(Balance { parts: [1, 2, 4] })
 }
 
+test "a win outright in awkward fractions is preferred to a tie in whole percentages" {
+  field: List<Marks> = [[5, 7, 4], [4, 2, 8], [5, 9, 3], [7, 0, 4]]
+  expect is_first(field[0], field, Balance { parts: [52, 16, 32] })
+  expect judge(field[0], field) == :flattered(Balance { parts: [38, 11, 23] })
+}
+
+test "no better balance in whole percentages is passed over" (field: [Marks; 4]) {
+  for marks in field {
+    :flattered(offer) = judge(marks, field) else continue
+    middle = triangle.outline(territory.corners(marks, field)).center()
+    for at in balance.all_with_total(100) {
+      if not_behind(marks, field, at) > not_behind(marks, field, offer)
+          or not is_first(marks, field, at) {
+        continue
+      }
+
+      expect offer.total() == 100
+      expect triangle.position(offer).distance_to(middle)
+        <= triangle.position(at).distance_to(middle)
+    }
+  }
+}
+
+fn not_behind(marks: Marks, field: [Marks], at: Balance) -> Size {
+  field.count(rival => points(rival, at) >= points(marks, at))
+}
+
 test "everyone who is better on all three qualities is named, and nobody who is only level" {
   expect judge([4, 4, 4], [[5, 5, 5], [4, 9, 9], [4, 4, 4], [9, 5, 6]]) == :outclassed([0, 3])
 }
