@@ -2,13 +2,19 @@
 // evidence is then a blend: an imaginary contestant, mixed from real ones, who does.
 import ./balance { Balance, Quality }
 import ./fraction { Fraction }
+import ./proofs/fences { Triple, height }
 import ./ranking { Marks, points, score }
 import ./territory { has_territory }
+
+part proofs/blend
 
 // The recipe says how many parts of each rival go in. One who gets none isn't a member.
 pub data Blend { rivals: [Size; 3], recipe: Balance }
 
 pub fn Blend.members(self) -> List<Size> {
+  claim result.size == portions(@recipe.point())
+  claim never panics
+
   [0, 1, 2].filter(i => @recipe.parts[i] > 0).map(i => @rivals[i])
 }
 
@@ -24,6 +30,7 @@ fn Blend.beats_on(self, quality: Quality, marks: Marks, field: [Marks]) -> Bool 
 }
 
 pub fn Blend.beats(self, marks: Marks, field: [Marks]) -> Bool {
+  claim result == wins(@rivals, @recipe.point(), marks, field)
   claim never panics
 
   if @rivals.any(rival => rival >= field.size) { return false }
@@ -49,6 +56,14 @@ pub proof fn a_member_is_ahead(blend: Blend, marks: Marks, field: [Marks], at: B
   }
 }
 
+// Whether everyone in the group has territory, and at every balance one of them is ahead.
+pub spec fn is_in_the_way(group: [Size], marks: Marks, field: [Marks]) -> Bool {
+  (every who in group { who < field.size and has_territory(field[who], field) })
+    and every at: Balance {
+      any who in group { points(field[who], at) > points(marks, at) }
+    }
+}
+
 // Finds a blend that beats these marks on all three qualities. The window is shown divided among
 // the members, so each has to be someone who really has territory. Of such blends, it has the
 // fewest.
@@ -58,27 +73,73 @@ pub fn find(marks: Marks, field: [Marks]) -> Blend? {
     every who in blend.rivals { has_territory(field[who], field) }
   }
 
-  var found = List<Blend>()
-  for rivals in trios(territory.contenders(field)) {
-    for recipe in promising_recipes(rivals, marks, field) {
-      blend = Blend { rivals, recipe }
-      if blend.beats(marks, field) { found.push(blend) }
+  // There's a blend for anyone who has no territory, and no smaller group is in their way.
+  claim if not has_territory(marks, field) { result is not none }
+  claim every group: List<Size> {
+    if is_in_the_way(group, marks, field) {
+      result is some(blend) and blend.members().size <= group.size
     }
+  }
+
+  claim never panics
+
+  choices = territory.contenders(field)
+  all = trios(choices)
+  var found = List<Blend>()
+  for at, rivals in all {
+    invariant every blend in found { blend.beats(marks, field) and all.has(blend.rivals) }
+    invariant every i in 0..at { has_the_best_of(all[i], found, marks, field) }
+
+    spec before = found
+    found += winning_blends(rivals, marks, field)
+    prove every blend in before { found.has(blend) }
+  }
+
+  prove every group: List<Size> {
+    if is_in_the_way(group, marks, field) {
+      any blend in found { blend.members().size <= group.size }
+    }
+  } by {
+    no_group_is_missed(group, marks, field, choices, all, found)
+  }
+
+  prove if not has_territory(marks, field) { not found.is_empty() } by {
+    the_winners_are_in_the_way(choices, marks, field)
   }
 
   simplified(try found.min_by(blend => (blend.members().size, blend.recipe.total())), marks, field)
 }
 
+fn winning_blends(rivals: [Size; 3], marks: Marks, field: [Marks]) -> List<Blend> {
+  require every who in rivals { who < field.size }
+  claim every blend in result { blend.rivals == rivals and blend.beats(marks, field) }
+  claim has_the_best_of(rivals, result, marks, field)
+  claim never panics
+
+  promising_recipes(rivals, marks, field)
+    .map(recipe => Blend { rivals, recipe })
+    .filter(blend => blend.beats(marks, field))
+}
+
 // A trio may repeat someone, since there may be fewer than three to choose from.
 fn trios(choices: [Size]) -> List<[Size; 3]> {
+  claim has_trios_before(choices.size, 0, 0, result, choices)
   claim every trio in result {
     every who in trio { choices.has(who) }
   }
 
   var found = List<[Size; 3]>()
   for a in 0..choices.size {
+    invariant has_trios_before(a, 0, 0, found, choices)
+
     for b in a..choices.size {
-      for c in b..choices.size { found.push([choices[a], choices[b], choices[c]]) }
+      invariant has_trios_before(a, b, 0, found, choices)
+
+      for c in b..choices.size {
+        invariant has_trios_before(a, b, c, found, choices)
+
+        found.push([choices[a], choices[b], choices[c]])
+      }
     }
   }
 
@@ -88,13 +149,50 @@ fn trios(choices: [Size]) -> List<[Size; 3]> {
 // The best recipe makes the least of its three leads as large as it can be. That's always at a
 // crossing of the lines along which two of the leads are equal, or a rival is left out.
 fn promising_recipes(rivals: [Size; 3], marks: Marks, field: [Marks]) -> List<Balance> {
-  var lines = List<territory.Line>()
-  for (p, q) in [(0, 1), (1, 2), (2, 0)] {
-    gaps = rivals.map(who => (field[who][p] - marks[p]) - (field[who][q] - marks[q]))
-    lines.push([gaps[0], gaps[1], gaps[2]])
+  require every who in rivals { who < field.size }
+  claim every recipe: Triple {
+    if wins(rivals, recipe, marks, field) {
+      any other in result {
+        wins(rivals, other.point(), marks, field) and portions(other.point()) <= portions(recipe)
+      }
+    }
   }
 
-  territory.crossings(lines)
+  claim never panics
+
+  lines = [
+    equal_leads(0, 1, rivals, marks, field),
+    equal_leads(1, 2, rivals, marks, field),
+    equal_leads(2, 0, rivals, marks, field),
+  ]
+  found = territory.crossings(lines)
+  prove every recipe: Triple {
+    if wins(rivals, recipe, marks, field) {
+      any other in found {
+        wins(rivals, other.point(), marks, field) and portions(other.point()) <= portions(recipe)
+      }
+    }
+  } by {
+    a_crossing_wins(rivals, recipe, marks, field, lines, found)
+  }
+
+  found
+}
+
+// The recipes with which a blend's lead on one quality equals its lead on another.
+fn equal_leads(
+  p: Quality,
+  q: Quality,
+  rivals: [Size; 3],
+  marks: Marks,
+  field: [Marks],
+) -> territory.Line {
+  require every who in rivals { who < field.size }
+  claim is_gap(result, leads(p, rivals, marks, field), leads(q, rivals, marks, field))
+  claim never panics
+
+  gaps = rivals.map(who => (field[who][p] - marks[p]) - (field[who][q] - marks[q]))
+  [gaps[0], gaps[1], gaps[2]]
 }
 
 // People can picture "2 parts to 1" more easily than "13 parts to 7".

@@ -26,7 +26,7 @@ spec fn cross_in_triangle(p: Line, q: Line) -> Bool {
 }
 
 // Wherever two of the lines cross in the triangle, that point has been found.
-spec fn has_crossings(found: [Balance], lines: [Line]) -> Bool {
+pub spec fn has_crossings(found: [Balance], lines: [Line]) -> Bool {
   every later in 0..lines.size {
     every earlier in 0..later { has_crossing(found, lines[earlier], lines[later]) }
   }
@@ -39,7 +39,7 @@ spec fn has_crossing(found: [Balance], p: Line, q: Line) -> Bool {
 }
 
 // Along each side of the triangle, one quality counts for nothing.
-const sides: List<Line> = [[1, 0, 0], [0, 1, 0], [0, 0, 1]]
+pub const sides: List<Line> = [[1, 0, 0], [0, 1, 0], [0, 0, 1]]
 
 // No crossing needs larger numbers than these, so many of them can be added up.
 pub spec fn is_coarse(at: Balance) -> Bool {
@@ -126,11 +126,26 @@ pub fn corners(marks: Marks, field: [Marks]) -> List<Balance> {
 
 // Everyone who has some territory.
 pub fn contenders(field: [Marks]) -> List<Size> {
-  claim result == range_list(0, field.size).filter(who => has_territory(field[who], field))
+  claim every who: Size {
+    result.has(who) == (who < field.size and has_territory(field[who], field))
+  }
+
+  claim every later in 0..result.size {
+    every earlier in 0..later { result[earlier] < result[later] }
+  }
+
   claim never panics
 
   var found = List<Size>()
   for who, marks in field {
+    invariant every other: Size {
+      found.has(other) == (other < who and has_territory(field[other], field))
+    }
+
+    invariant every later in 0..found.size {
+      every earlier in 0..later { found[earlier] < found[later] }
+    }
+
     if not corners(marks, field).is_empty() { found.push(who) }
   }
 

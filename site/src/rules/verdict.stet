@@ -81,6 +81,16 @@ pub fn judge(marks: Marks, field: [Marks]) -> Verdict {
     every who in result.blockers() { has_territory(field[who], field) }
   }
 
+  // No smaller group of rivals who have territory would do.
+  claim if result is :outflanked(_) {
+    every group: List<Size> {
+      if blend.is_in_the_way(group, marks, field) { result.blockers().size <= group.size }
+    }
+  }
+
+  // The blend that's described does win on all three qualities.
+  claim if result is :outflanked(mixture) { mixture.beats(marks, field) }
+
   // So dividing the glass among those who are named gives none to anyone who is outclassed.
   claim has_its_betters(result.blockers(), field)
 
@@ -90,6 +100,10 @@ pub fn judge(marks: Marks, field: [Marks]) -> Verdict {
       every at: Balance { points(field[who], at) > points(marks, at) }
     }
   }
+
+  // There's always a verdict.
+  claim never panics
+  claim terminates
 
   better = betters(marks, field)
   if not better.is_empty() { return :outclassed(better) }
@@ -103,11 +117,22 @@ pub fn judge(marks: Marks, field: [Marks]) -> Verdict {
     blend.a_member_is_ahead(mixture, marks, field, at)
   }
 
+  prove every who in mixture.members() {
+    every other in 0..field.size { not outclasses(field[other], field[who]) }
+  } by {
+    territory.the_outclassed_have_none(field[who], field[other], field)
+  }
+
   :outflanked(mixture)
 }
 
 // The rivals who have a higher mark for all three qualities.
 fn betters(marks: Marks, field: [Marks]) -> List<Size> {
+  claim result == range_list(0, field.size).filter(who => outclasses(field[who], marks))
+  claim every who: Size {
+    result.has(who) == (who < field.size and outclasses(field[who], marks))
+  }
+
   var found = List<Size>()
   for who, rival in field {
     if rival[0] > marks[0] and rival[1] > marks[1] and rival[2] > marks[2] { found.push(who) }
