@@ -20,6 +20,10 @@ pub fn Blend.members(self) -> List<Size> {
 
 // The blend's mark for a quality is the weighted average of its members' marks.
 pub fn Blend.mark(self, quality: Quality, field: [Marks]) -> Fraction {
+  require every who in @rivals { who < field.size }
+  claim result.denominator == @recipe.total()
+  claim result.numerator == range_list(0, 3).sum(i => field[@rivals[i]][quality] * @recipe.parts[i])
+
   [a, b, c] = @rivals
   score([field[a][quality], field[b][quality], field[c][quality]], @recipe)
 }

@@ -1,3 +1,6 @@
+import ./balance { Balance }
+import ./ranking { Marks }
+
 fn written(numerator: Int, denominator: Int) -> Text { Fraction { numerator, denominator }.exact() }
 
 expect written(0, 7) == "0"
@@ -17,5 +20,26 @@ test "two numbers read the same only if they are equal" {
       (above, below) = seen.get_or_insert(written(numerator, denominator), (numerator, denominator))
       expect above * denominator == numerator * below
     }
+  }
+}
+
+fn digits(text: Str) -> Int { text.parse_digits(10) else panic("'{text}' isn't a number") }
+
+// Reads a number as a visitor would, and gives it as a numerator and a denominator.
+fn read_back(shown: Str) -> (Int, Int) {
+  text = shown.replace("⅓", " 1/3").replace("⅔", " 2/3")
+  if text.cut('.') is (units, some(places)) {
+    return (digits("{units}{places}"), 10.pow(places.size))
+  }
+
+  (before, some(below)) = text.cut('/') else return (digits(text), 1)
+  (units, some(above)) = before.cut(' ') else return (digits(before), digits(below))
+  (digits("0{units}") * digits(below) + digits(above), digits(below))
+}
+
+test "a weight or a score is never rounded for show" (marks: Marks, at: Balance) {
+  for number in [at.weight(0), at.weight(1), at.weight(2), ranking.score(marks, at)] {
+    (above, below) = read_back(number.exact())
+    expect above * number.denominator == number.numerator * below
   }
 }
