@@ -1,5 +1,10 @@
 import test_tabs { BrowserTab, css, open_tab, wait }
 import ../helpers { crowned, placard, sitter, weights }
+import ../rules/balance
+import ../rules/contest { Contest, Contestant, Glass }
+import ../rules/invitation { Invitation }
+import ../rules/ranking { Marks }
+import ../rules/verdict
 
 with test_tabs
 
@@ -122,4 +127,61 @@ test "going to edit the contest brings back the whole window" {
   tab.click(sitter("Lord Dreary"))
   tab.click("Edit")
   expect tab.count(css(".pane")) == 7
+}
+
+fn letter(who: Size) -> Text { "ABCDE"[who..who + 1] }
+
+fn open_contest(field: [Marks]) -> BrowserTab {
+  contestants = List.filled_by(field.size, who => {
+    Contestant { glass: Glass.all[who], name: letter(who), likeness: who, marks: field[who] }
+  })
+
+  show = Contest { title: "", subject: :people, qualities: ["X", "Y", "Z"], contestants }
+  open_tab("/#{Invitation { show, at: balance.even }.packed()}")
+}
+
+fn with_glass(tab: BrowserTab) -> List<Text> {
+  [0, 1, 2, 3, 4].map(letter).filter(name => tab.count(css(".pane[data-owners*='{name}']")) > 0)
+}
+
+test "three rivals with territory are named, though two would do if one had none" {
+  tab = open_contest([[9, 3, 2], [0, 5, 10], [6, 10, 0], [5, 7, 2], [3, 6, 5]])
+  expect with_glass(tab) == ["A", "B", "C"]
+  tab.click(sitter("E"))
+  expect tab.texts(css(".blocker .name")) == ["A", "B", "C"] and with_glass(tab) == ["A", "B", "C"]
+}
+
+const awkward_fields: List<List<Marks>> = [
+  [[5, 5, 5], [5, 5, 5], [5, 5, 5], [0, 0, 0], [5, 0, 0]],  // Triplets, and a bead in a corner.
+  [[8, 2, 5], [5, 5, 5], [2, 8, 5], [4, 4, 4], [5, 4, 5]],  // A thread, and a blend of two.
+  [[3, 3, 2], [9, 0, 0], [3, 3, 3], [0, 9, 0], [0, 0, 9]],  // A bead in the middle.
+  [[1, 1, 1], [5, 5, 5], [0, 0, 10], [6, 6, 6], [9, 2, 2]],  // A blocker who is outclassed.
+  [[5, 7, 4], [4, 2, 8], [5, 9, 3], [7, 0, 4], [4, 4, 5]],  // A sliver, with no whole percentages.
+  [[9, 3, 2], [0, 5, 10], [6, 10, 0], [5, 7, 2], [3, 6, 5]],  // A blend of three.
+]
+
+// The verdicts themselves are proved, so this is about what the page does with them.
+test "in an awkward contest, a click shows the verdict on whoever was clicked" {
+  set_time_limit(120s)
+  field = awkward_fields[each(0..awkward_fields.size)]
+  tab = open_contest(field)
+  tab.set_frame_rate(4)
+  for who, marks in field {
+    tab.click(sitter(letter(who)))
+    wait(2s)
+    answer = verdict.judge(marks, field)
+    expect tab.texts(css(".blocker .name")) == answer.blockers().map(letter)
+    if answer is :flattered(at) {
+      expect weights(tab) == [0, 1, 2].map(quality => "{at.weight(quality).exact()}%")
+      expect crowned(tab).has(letter(who))
+    } else {
+      expect placard(tab)[0] == "No flattery can help {letter(who)}"
+      expect not crowned(tab).has(letter(who)) and not with_glass(tab).has(letter(who))
+    }
+
+    for other, own in field {
+      is_outclassed = field.any(it => it[0] > own[0] and it[1] > own[1] and it[2] > own[2])
+      expect not (is_outclassed and with_glass(tab).has(letter(other)))
+    }
+  }
 }
