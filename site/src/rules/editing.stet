@@ -24,8 +24,20 @@ pub fn Edit.continues(self, previous: Edit) -> Bool {
   }
 }
 
+spec fn Edit.is_about(self, glass: Glass) -> Bool {
+  match self {
+    :remove(it) | :rename(it, _) | :repaint(it, _) | :set_mark(it, _, _) => it == glass
+    else => false
+  }
+}
+
 // An edit that's no longer possible, as when another tab has removed its contestant, does nothing.
 pub fn apply(edit show: Contest, change: Edit) {
+  // No contestant is changed or lost by an edit that isn't about them.
+  claim every before in old show.contestants {
+    change.is_about(before.glass) or show.contestants.has(before)
+  }
+
   match change {
     :retitle(title) => show.title = title
     :set_subject(subject) => show.subject = subject

@@ -30,6 +30,12 @@ pub fn Shelf.admit(edit self, arrival: Contest) {
 
 // The last contest stays, so that there's something to show.
 pub fn Shelf.discard(edit self, unwanted: Contest) {
+  // At most one contest goes, and it's never one that differs from the unwanted one.
+  claim @contests.size
+    == old @contests.size
+      - if old @contests.has(unwanted) and old @contests.size > 1 { 1 } else { 0 }
+  claim every kept in old @contests { kept == unwanted or @contests.has(kept) }
+
   position = @contests.find(unwanted) else return
   if @contests.size == 1 { return }
   @open = max(position, 1) - 1
