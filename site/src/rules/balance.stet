@@ -70,8 +70,6 @@ pub fn all_with_total(total: Part) -> List<Balance> {
 
   var found = List<Balance>()
   for a in 0..total + 1 {
-    invariant every at: Balance { found.has(at) == (at.total() == total and at.parts[0] < a) }
-
     for b in 0..total - a + 1 {
       invariant every at: Balance {
         found.has(at)

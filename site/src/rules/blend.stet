@@ -94,9 +94,7 @@ pub fn find(marks: Marks, field: [Marks]) -> Blend? {
     invariant every blend in found { blend.beats(marks, field) and all.has(blend.rivals) }
     invariant every i in 0..at { has_the_best_of(all[i], found, marks, field) }
 
-    spec before = found
     found += winning_blends(rivals, marks, field)
-    prove every blend in before { found.has(blend) }
   }
 
   prove every group: List<Size> {
@@ -134,11 +132,7 @@ fn trios(choices: [Size]) -> List<[Size; 3]> {
 
   var found = List<[Size; 3]>()
   for a in 0..choices.size {
-    invariant has_trios_before(a, 0, 0, found, choices)
-
     for b in a..choices.size {
-      invariant has_trios_before(a, b, 0, found, choices)
-
       for c in b..choices.size {
         invariant has_trios_before(a, b, c, found, choices)
 

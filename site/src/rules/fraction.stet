@@ -36,7 +36,6 @@ pub fn common_divisor(a: Int, b: Int) -> Int {
 
   var divisor = a, rest = b
   while rest != 0 {
-    invariant divisor >= 0 and rest >= 0 and (divisor > 0 or rest > 0) == (a > 0 or b > 0)
     invariant every d: Int {
       if d > 0 and divisor % d == 0 and rest % d == 0 { a % d == 0 and b % d == 0 }
     }

@@ -117,8 +117,6 @@ pub fn window(blockers: [Size], field: [Marks]) -> List<Pane> {
     every rival in field {
       if outclasses(rival, marks) { not has_territory(marks, field) }
     }
-  } by {
-    territory.the_outclassed_have_none(marks, rival, field)
   }
 
   if blockers.is_empty() { return panes(field) }
@@ -130,8 +128,6 @@ pub fn window(blockers: [Size], field: [Marks]) -> List<Pane> {
         not has_territory(field[who], few)
       }
     }
-  } by {
-    territory.the_outclassed_have_none(field[who], field[other], few)
   }
 
   panes_among(blockers, field)

@@ -68,13 +68,11 @@ pub fn crossings(lines: [Line]) -> List<Balance> {
   all = sides + lines
   var found = List<Balance>()
   for later in 0..all.size {
-    invariant has_crossings(found, all[..later])
     invariant found.size <= later * later
 
     for earlier in 0..later {
       invariant has_crossings(found, all[..later])
       invariant every i in 0..earlier { has_crossing(found, all[i], all[later]) }
-      invariant found.size <= later * later + earlier
 
       point = crossing(all[earlier], all[later]) else continue
       if not found.has(point) { found.push(point) }
@@ -140,10 +138,6 @@ pub fn contenders(field: [Marks]) -> List<Size> {
   for who, marks in field {
     invariant every other: Size {
       found.has(other) == (other < who and has_territory(field[other], field))
-    }
-
-    invariant every later in 0..found.size {
-      every earlier in 0..later { found[earlier] < found[later] }
     }
 
     if not corners(marks, field).is_empty() { found.push(who) }

@@ -180,10 +180,6 @@ fn mixture_of(corners: [Balance]) -> Balance {
     parts[quality] = corners.sum(corner => corner.parts[quality])
   }
 
-  prove parts[0] + parts[1] + parts[2] > 0 by {
-    heights_add_up(corners, Triple { a: 1, b: 1, c: 1 })
-  }
-
   sum = Balance { parts }
   prove every line: Triple {
     height(line, sum.point()) == corners.sum(corner => height(line, corner.point()))
@@ -216,24 +212,11 @@ pub fn mark_needed(marks: Marks, quality: Quality, field: [Marks]) -> Mark {
   while territory.corners(raised, field).is_empty() {
     invariant raised[quality] >= marks[quality]
       and raised == with_mark(marks, quality, raised[quality])
-    invariant every lower: Mark {
-      if marks[quality] <= lower < raised[quality] {
-        not has_territory(with_mark(marks, quality, lower), field)
-      }
-    }
 
     decreases ranking.top_mark - raised[quality]
 
     proof the_top_mark_is_enough(raised, quality, field)
     raised[quality] += 1
-  }
-
-  prove every lower: Mark {
-    if lower < marks[quality] and has_territory(with_mark(marks, quality, lower), field) {
-      has_territory(marks, field)
-    }
-  } by {
-    higher_marks_keep_territory(with_mark(marks, quality, lower), marks, field)
   }
 
   raised[quality]

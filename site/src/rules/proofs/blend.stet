@@ -234,12 +234,6 @@ proof fn the_trio_is_found(trio: [Size; 3], all: [[Size; 3]], choices: [Size]) {
     choices.has(trio[1]),
     choices.has(trio[2])
   claim all.has(trio)
-
-  spec i = choices.find(trio[0]) else 0
-  spec j = choices.find(trio[1]) else 0
-  spec k = choices.find(trio[2]) else 0
-  prove i <= j <= k
-  prove all.has([choices[i], choices[j], choices[k]])
 }
 
 proof fn no_group_is_missed(
@@ -261,7 +255,6 @@ proof fn no_group_is_missed(
 
   spec mix = in_order(mix_of(group, marks, field), marks, field)
   the_trio_is_found(mix.rivals, all, choices)
-  prove has_the_best_of(mix.rivals, found, marks, field)
 }
 
 // Whoever is first at a balance has territory, and is ahead of anyone who has none.

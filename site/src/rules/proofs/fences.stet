@@ -119,6 +119,8 @@ proof fn walk_gains(path: Triple, stop: Triple, goal: Triple, one: Triple, other
 
   cramer(path, stop, goal, one)
   cramer(path, stop, goal, other)
+
+  // One of the two points is on the side of the path where the goal is no higher than at the end.
   if turn(stop, goal) >= 0 {
     prove height(goal, meet(path, stop)) * one.total() > 0
   } else {
@@ -228,12 +230,7 @@ pub proof fn a_trap_allows_nothing(trap: Trap, fences: [Triple], point: Triple) 
   spec heights = Triple { a: height(p, point), b: height(q, point), c: height(r, point) }
   prove height(sum, point) == height(heights, trap.weights)
   if allow(fences, point) {
-    prove height(fences[0], point) >= 0
-      and height(fences[1], point) >= 0
-      and height(fences[2], point) >= 0
     prove point.is_in_triangle()
-    prove height(sum, point) < 0
-    prove heights.a >= 0 and heights.b >= 0 and heights.c >= 0
     prove height(heights, trap.weights) >= 0
   }
 }
@@ -291,6 +288,7 @@ pub proof fn same_point(p: Triple, q: Triple, point: Triple, line: Triple) {
   claim (height(line, point) > 0) == (height(line, meet(p, q)) > 0)
   claim (height(line, point) < 0) == (height(line, meet(p, q)) < 0)
 
+  // Two of the terms in Cramer's rule are 0.
   cramer(p, q, line, point)
   prove turn(p, q) * height(line, point) == height(line, meet(p, q)) * point.total()
 }

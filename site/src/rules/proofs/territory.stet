@@ -56,12 +56,6 @@ proof fn no_corner_is_missed(
 
     prove found.has(corner)
   }
-
-  prove every at: Balance {
-    if is_first(marks, field, at) { not found.is_empty() }
-  } by {
-    prove height(Triple { a: 1, b: 1, c: 1 }, at.point()) > 0
-  }
 }
 
 pub proof fn the_outclassed_have_none(marks: Marks, rival: Marks, field: [Marks]) {

@@ -91,12 +91,6 @@ proof fn the_top_mark_is_enough(marks: Marks, quality: Quality, field: [Marks]) 
 proof fn higher_marks_keep_territory(lower: Marks, higher: Marks, field: [Marks]) {
   require every quality in 0..3 { lower[quality] <= higher[quality] }
   claim if has_territory(lower, field) { has_territory(higher, field) }
-
-  prove every at: Balance {
-    if is_first(lower, field, at) { is_first(higher, field, at) }
-  } by {
-    prove points(lower, at) <= points(higher, at)
-  }
 }
 
 // Marks that have no territory are never all that stands in the way of those that replace them.
@@ -104,10 +98,4 @@ proof fn old_marks_are_no_obstacle(who: Size, field: [Marks], edited: [Marks]) {
   require who < field.size, not has_territory(field[who], field), edited.size == field.size
   require every i in 0..field.size { i == who or edited[i] == field[i] }
   claim has_territory(edited[who], edited) == has_territory(edited[who], field)
-
-  prove every at: Balance {
-    is_first(edited[who], edited, at) == is_first(edited[who], field, at)
-  } by {
-    prove not is_first(field[who], field, at)
-  }
 }
