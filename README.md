@@ -23,26 +23,30 @@ A balance is a ratio of whole numbers, and a score is the weighted average of th
 | Rule | Proved | Only tested |
 |-|-|-|
 | Weights always add up to the same whole. | The three weights of any balance add up to exactly 100%. | Writing them out, and where a drag puts them. |
-| Rankings use exact scores, with ties shown. | Everyone is ranked once, in order. A higher score has a better place, and equal scores share one. A place is marked as tied just when someone else has that score. | The plates, the table, and the portraits' sizes. |
-| The offered balance really puts its contestant first, or level for first. | No rival scores more at an offered balance. | That the glide lands on it, and that it's a win outright where there can be one. |
-| Someone who is beaten on all three qualities never gets territory. | Their territory has no corners. Anyone is first or level at each of their corners, and between any two balances where they are. | That no corner is missed, so that the panes fill the triangle, and the drawing of them. |
-| Nobody is turned away who could be helped. | If no balance is offered, then at every balance one of the rivals who are named is ahead. | That a blend of rivals has no needless member, and the mark that it would take to have a chance. |
+| Rankings use exact scores, with ties shown. | Everyone is ranked once, in order. A place is one more than the number who score higher, as in 1, 2, 2, 4. It's marked as tied just when someone else has that score. | Writing out the scores, the plates, the table, and the portraits' sizes. |
+| The offered balance really puts its contestant first, or level for first. | No rival scores more at an offered balance. One is level there only if they're level wherever the contestant is first. The offer is in whole percentages if any of those is as good. | That it's the one nearest the middle of the territory, and that the glide lands on it. |
+| Someone who is beaten on all three qualities never gets territory. | They own no pane, either in the whole window or in the one that a verdict shows. | That the page draws just those panes, in their owners' colors. |
+| Whoever is first somewhere has territory. | Just those who are first or level at some balance own a pane, which is made from the corners of their territory. They're first or level at each corner, and between any two balances where they are, and no such balance is outside the corners. A verdict's window is the same, among the rivals that it names. | Placing and joining the corners on the screen, which uses floating point. That nobody has two panes, that each owner of a shared pane has some of its shards, and a territory's size. |
+| A click always gets a verdict. | For up to 12 contestants, the search ends without an error. It offers a balance to just those who are first or level somewhere. | Putting the verdict into words, and showing it for the portrait that was clicked. |
+| The right rivals are named. | If no balance is offered, then at every balance one of the rivals who are named is ahead. If any are better on all three qualities, just those are named. Otherwise each has territory, their blend wins on all three, and no smaller group of rivals with territory would do. | That the blend's recipe is a simple one, and who is said to be ahead at the present balance. |
+| The mark that it would take to have a chance is right. | Changing that one mark gives the contestant territory if it's made at least that high, and not otherwise. | The sentence that gives it. |
 
-The searches for a balance and for a blend of rivals check their own answers on every call, and the proofs of the third and fifth rules rest on those checks. If both searches found nothing, the click would end in an error. The minimax theorem says that one always has an answer, but that this code finds it is only tested, on thousands of contests.
+The proofs are of the plain functions in rules/, and stop there. That the page hands them the open contest and the present balance is only tested. Two limits are checked at run time, and are proved of any contest and of any verdict on it: that there are at most 12 contestants to judge, and that the rivals in a verdict's window are among them.
 
-It's also proved that adding a contest to the saved ones changes none of the others. The rest of editing, undo, saving and links is only tested. No test reaches the box that shows a link when the browser won't copy it.
+It's also proved that adding a contest to the saved ones changes none of the others, that removing one loses no other, and that an edit changes no contestant but its own. That a contest has from 1 to 12 contestants, each with a color of their own, is checked at run time, whenever one is edited, loaded or opened from a link. The rest of editing, undo, saving and links is only tested. No test reaches the box that shows a link when the browser won't copy it.
 
 ## What the brief left open
 
 - A mark is a whole number from 0 to 10. A contest has from 1 to 12 contestants.
 - "Beaten on all three" means strictly. Someone who matches the best mark for one quality is level in that corner, and gets a bead there. Those with the same marks share a pane.
 - Drags and sliders move in whole percentages. An offer has no tie that could be avoided. It's in whole percentages too, if any of those has no such tie, and is then the one of them nearest the middle of the territory. So a win outright in awkward fractions is preferred to a tie in whole percentages.
-- If any rivals beat someone on all three qualities, they're all named. Otherwise the page names two or three rivals who shut them out together. Each of those has territory, and no smaller group of rivals with territory would do. Another group of the same size might, and so might a smaller one that has someone with no territory in it. While that verdict is open, the glass is divided among just those rivals.
+- If any rivals beat someone on all three qualities, they're all named. Otherwise the page names two or three rivals who shut them out together. Each of those has territory, and no smaller group of rivals with territory would do. Another group of the same size might, and so might a smaller one that has someone with no territory in it.
+- While either kind of verdict is open, the glass is divided among just the rivals that it names. So one who beats the contestant on all three qualities can have glass there, though they have none in the whole window.
 - The size of a territory is the one figure that's rounded. A very thin one is drawn wider than it is, so that it can be seen.
 - Contests are saved in the browser, and all of its tabs show the same one. A link holds its whole contest, so nothing is sent to a server. Undo goes back only as far as the opening of the contest, or another tab's last change.
 
 ## The code
 
-In site/src, rules/ has the plain functions and their claims, state/ has the vars, views/ has the page, and portraits/ has the paintings. Begin with rules/balance.stet, ranking.stet, territory.stet and verdict.stet.
+In site/src, rules/ has the plain functions and their claims, state/ has the vars, views/ has the page, and portraits/ has the paintings. Begin with rules/balance.stet, ranking.stet, territory.stet and verdict.stet. The longer proofs are in rules/proofs/, where fences.stet has the geometry that shows why the searches for corners and for blends miss nothing.
 
 The page uses Stet's look, icons, tabs, menus, dialog, toasts, data_table and undo. It leaves out tooltips, since nearly every control has words on it, and a pane's name is an SVG title. The editor is a form of cards and not data_table's grid, so that a mark can be slid while the glass changes.

@@ -35,3 +35,9 @@ test "a rival who is in the way has no glass if they're outclassed themselves" {
   expect blockers == [1, 3, 4]
   expect window(blockers, field).map(pane => pane.owners) == [[3], [4]]
 }
+
+test "a rival who outclasses someone has glass in that verdict, even if they have no territory" {
+  field: List<Marks> = [[9, 3, 2], [0, 5, 10], [6, 10, 0], [5, 7, 2], [4, 6, 1]]
+  expect window([], field).map(pane => pane.owners) == [[0], [1], [2]]
+  expect window(verdict.judge(field[4], field).blockers(), field).map(pane => pane.owners) == [[3]]
+}

@@ -91,7 +91,8 @@ pub fn judge(marks: Marks, field: [Marks]) -> Verdict {
   // The blend that's described does win on all three qualities.
   claim if result is :outflanked(mixture) { mixture.beats(marks, field) }
 
-  // So dividing the glass among those who are named gives none to anyone who is outclassed.
+  // This lets the glass be divided among those who are named, with none for anyone who is
+  // outclassed.
   claim has_its_betters(result.blockers(), field)
 
   // Whoever is said to outclass the contestant is ahead at every balance.
@@ -142,7 +143,7 @@ fn betters(marks: Marks, field: [Marks]) -> List<Size> {
 }
 
 // Picks a balance near the middle of the territory, at which first place is shared with as few
-// rivals as it can be. It's in whole percentages if any will do.
+// rivals as it can be. It's in whole percentages if any has as few.
 fn flattering_balance(marks: Marks, field: [Marks]) -> Balance? {
   require field.size <= max_contestants
   claim (result is not none) == has_territory(marks, field)
