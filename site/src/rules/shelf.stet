@@ -3,7 +3,10 @@ import json { Json }
 import ./contest { Contest }
 import ./samples
 
-pub data Shelf { contests: List<Contest>, open: Size } where open < contests.size
+// Only the methods here can change a shelf, and each says which contests it leaves alone.
+pub type Shelf { pub readonly contests: List<Contest>, pub readonly open: Size }
+  where open < contests.size
+
 pub Shelf is Json
 
 pub const first_visit = Shelf { contests: samples.all, open: 0 }
@@ -12,6 +15,8 @@ pub fn Shelf.current(self) -> Contest { @contests[@open] }
 
 // Another tab may have removed the contest that was at this position.
 pub fn Shelf.choose(edit self, position: Size) {
+  claim identical(@contests, old @contests)
+
   if position < @contests.size { @open = position }
 }
 
@@ -26,6 +31,23 @@ pub fn Shelf.admit(edit self, arrival: Contest) {
     @contests.push(arrival)
     @open = @contests.size - 1
   }
+}
+
+// Puts a new version in the place of the contest that the visitor saw, and has that open. Returns
+// false if it's no longer there, because another tab has changed or removed it.
+pub fn Shelf.replace(edit self, seen: Contest, revised: Contest) -> Bool {
+  claim result == old @contests.has(seen)
+  claim if result { @contests[@open] == revised } else { identical(self, old self) }
+  claim if old @contests[@open] == seen { @open == old @open }
+
+  // No contest is lost but one that the visitor was looking at.
+  claim @contests.size == old @contests.size
+  claim every i, before in old @contests {
+    identical(@contests[i], before) or (i == @open and before == seen)
+  }
+
+  @contests[@open] = revised
+  true
 }
 
 // The last contest stays, so that there's something to show.

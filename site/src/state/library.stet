@@ -43,7 +43,9 @@ pub fn revise(change: Edit) {
   is_same_step = @last_edit is some(previous) and change.continues(previous)
   if not is_same_step { @history.record(@current) }
   @last_edit = change
-  @store.change(it => editing.apply(edit it.contests[it.open], change))
+  var revised = copy @current
+  editing.apply(edit revised, change)
+  save(revised)
 }
 
 pub fn undo_edit() {
@@ -58,5 +60,10 @@ pub fn redo_edit() {
 
 fn put_back(restored: Contest) {
   @last_edit = none
-  @store.change(it => it.contests[it.open] = restored)
+  save(restored)
+}
+
+fn save(revised: Contest) {
+  seen = copy @current
+  _ = @store.change(it => it.replace(seen, revised))
 }
