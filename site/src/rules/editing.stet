@@ -31,7 +31,7 @@ spec fn Edit.is_about(self, glass: Glass) -> Bool {
   }
 }
 
-// An edit that's no longer possible, as when another tab has removed its contestant, does nothing.
+// An edit that isn't possible, such as one to a contestant who has gone, does nothing.
 pub fn apply(edit show: Contest, change: Edit) {
   // No contestant is changed or lost by an edit that isn't about them.
   claim every before in old show.contestants {

@@ -16,6 +16,7 @@ pub fn Shelf.current(self) -> Contest { @contests[@open] }
 // Another tab may have removed the contest that was at this position.
 pub fn Shelf.choose(edit self, position: Size) {
   claim identical(@contests, old @contests)
+  claim @open == if position < @contests.size { position } else { old @open }
 
   if position < @contests.size { @open = position }
 }
@@ -46,6 +47,7 @@ pub fn Shelf.replace(edit self, seen: Contest, revised: Contest) -> Bool {
     identical(@contests[i], before) or (i == @open and before == seen)
   }
 
+  if @contests[@open] != seen { @open = @contests.find(seen) else return false }
   @contests[@open] = revised
   true
 }

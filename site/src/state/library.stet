@@ -1,6 +1,7 @@
 // The visitor's contests, which are saved in their browser.
 import storage
 import extra/undo
+import widgets/toasts
 import ../rules/contest { Contest }
 import ../rules/editing { Edit }
 import ../rules/shelf
@@ -63,7 +64,10 @@ fn put_back(restored: Contest) {
   save(restored)
 }
 
+// What's saved may be newer than what's on show, if this tab hasn't heard from another yet.
 fn save(revised: Contest) {
   seen = copy @current
-  _ = @store.change(it => it.replace(seen, revised))
+  if not @store.change(it => it.replace(seen, revised)) {
+    toasts.show("Another tab changed this contest first, so your last change wasn't made.")
+  }
 }

@@ -1,5 +1,7 @@
 import json
 import test_tabs { BrowserTab, open_tab }
+import ../helpers { title }
+import ../rules/contest { Contest }
 import ../rules/samples
 import ../rules/shelf { Shelf }
 
@@ -27,4 +29,33 @@ test "a change goes to the contest on show, though another tab has just opened a
   [changed, ..] = saved(tab).contests else panic("no contests")
   expect saved(tab).contests[1..] == [samples.pets, samples.towns]
   expect changed.title == name and changed.contestants.size == size
+}
+
+test "a change is refused, with a message, if another tab has just changed or deleted its contest" {
+  tab = open_tab("/")
+  tab.click("Edit")
+  tab.type("Title", "Mine")
+  var theirs = saved(tab)
+  if each(true, false) {
+    expect theirs.replace(theirs.current(), Contest { ..theirs.current(), title: "Theirs" })
+  } else {
+    theirs.discard(theirs.current())
+  }
+
+  save_unheard(tab, theirs)
+  tab.click(each("Remove Lady Quill", "Undo"))
+  expect saved(tab) == theirs and title(tab) == theirs.current().title
+  expect tab.is_visible("Another tab changed this contest first, so your last change wasn't made.")
+  expect tab.is_disabled("Undo") and tab.is_disabled("Redo")
+}
+
+test "edits that couldn't be saved are reported, and are saved once there's room" {
+  tab = open_tab("/")
+  tab.click("Edit")
+  tab.set_storage_full(true)
+  tab.type("Title", "Mine")
+  expect tab.is_visible("Your changes couldn't be saved on this device.") and title(tab) == "Mine"
+  tab.set_storage_full(false)
+  tab.type("First quality", "Charm")
+  expect saved(tab).current().title == "Mine" and saved(tab).current().qualities[0] == "Charm"
 }
