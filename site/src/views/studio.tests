@@ -101,6 +101,24 @@ test "Undo takes back a removal, and then a whole slide at once" {
   expect tab.value("Quality 1 of Contestant 1") == "5"
 }
 
+test "Undo brings back a title that was typed over on a later visit" {
+  tab = new_contest()
+  tab.type("Title", "Best Dog")
+  for room in ["Portraits", "Edit"] { tab.click(room) }
+  tab.type("Title", "x")
+  tab.click("Undo")
+  expect tab.value("Title") == "Best Dog"
+}
+
+test "keeping the same picture is nothing to undo, and leaves Redo as it was" {
+  tab = new_contest()
+  tab.type("Title", "Best Dog")
+  tab.click("Undo")
+  tab.click("Picture of Contestant 1")
+  tab.click(css("[role=option][aria-selected=true]"))
+  expect tab.is_disabled("Undo") and tab.is_enabled("Redo")
+}
+
 test "Undo can't overwrite another contest, or another tab's work" {
   tab = new_contest()
   tab.type("Title", "Mine")
