@@ -119,6 +119,50 @@ test "keeping the same picture is nothing to undo, and leaves Redo as it was" {
   expect tab.is_disabled("Undo") and tab.is_enabled("Redo")
 }
 
+type Choice = Int where 0 <= it <= 1
+type Visit = retitle(Choice) | slide(Choice) | repaint(Choice) | go_back | go_forward
+type Visits = List<Visit> where it.size <= 10
+
+test "Undo and Redo stop at each version that a visit to a control has left" (visits: Visits) {
+  set_time_limit(120s)
+  tab = new_contest()
+  var versions: List<Text?> = [tab.stored(:local, "contests")], at = 0
+  for visit in visits {
+    tab.focus("Share")
+    match visit {
+      :retitle(choice) => tab.type("Title", "{choice}")
+      :slide(choice) => tab.type("Quality 1 of Contestant 1", "{8 - choice}")
+      :repaint(choice) => {
+        tab.click("Picture of Contestant 1")
+        tab.click(css("[role=option]:nth-child({10 + choice})"))
+      }
+      :go_back => if at > 0 {
+        tab.click("Undo")
+        at -= 1
+      }
+      :go_forward => if at + 1 < versions.size {
+        tab.click("Redo")
+        at += 1
+      }
+    }
+
+    now = tab.stored(:local, "contests")
+    if visit is not (:go_back | :go_forward) and now != versions[at] {
+      at += 1
+      versions.truncate(at)
+      versions.push(now)
+    }
+
+    expect now == versions[at]
+    expect tab.is_enabled("Undo") == (at > 0) and tab.is_enabled("Redo") == (at + 1 < versions.size)
+  }
+
+  for earlier in reverse 0..at {
+    tab.click("Undo")
+    expect tab.stored(:local, "contests") == versions[earlier]
+  }
+}
+
 test "Undo can't overwrite another contest, or another tab's work" {
   tab = new_contest()
   tab.type("Title", "Mine")
