@@ -22,7 +22,7 @@ pub live can_redo = @history.can_redo()
 
 fn forget_history() {
   @history.clear()
-  @last_edit = none
+  end_step()
 }
 
 pub fn choose(position: Size) {
@@ -41,13 +41,18 @@ pub fn discard(unwanted: Contest) {
 }
 
 pub fn revise(change: Edit) {
+  var revised = copy @current
+  editing.apply(edit revised, change)
+  if revised == @current { return }
+
   is_same_step = @last_edit is some(previous) and change.continues(previous)
   if not is_same_step { @history.record(@current) }
   @last_edit = change
-  var revised = copy @current
-  editing.apply(edit revised, change)
   save(revised)
 }
+
+// The next edit will be undone apart from the last one, even if it's in the same field.
+pub fn end_step() { @last_edit = none }
 
 pub fn undo_edit() {
   var restored = copy @current
@@ -60,7 +65,7 @@ pub fn redo_edit() {
 }
 
 fn put_back(restored: Contest) {
-  @last_edit = none
+  end_step()
   save(restored)
 }
 

@@ -14,7 +14,7 @@ pub view Studio() {
     if library.current.contestants.last() is some(added) { Window.focus("name-{added.glass.name}") }
   }
 
-  <div class="studio">
+  <div class="studio" on.focusin={library.end_step()}>
     <Settings/>
     <ul class="easels" tabindex="-1">
       for sitter in library.current.contestants { <Easel sitter={sitter}/> }
