@@ -1,5 +1,9 @@
 // Steps and questions that the page's tests share.
-import test_tabs { BrowserTab, css }
+import test_tabs { BrowserTab, css, open_tab }
+import ./rules/balance
+import ./rules/contest { Contest, Contestant, Glass }
+import ./rules/invitation { Invitation }
+import ./rules/ranking { Marks }
 
 pub fn weights(tab: BrowserTab) -> List<Text> { tab.texts(css(".weight")) }
 
@@ -27,3 +31,14 @@ pub fn from_menu(tab: BrowserTab, item: Str) {
 }
 
 pub fn title(tab: BrowserTab) -> Text { tab.texts(css(".exhibit h2")).join("|") }
+
+pub fn letter(who: Size) -> Text { "ABCDEFGHIJKL"[who..who + 1] }
+
+pub fn open_contest(field: [Marks]) -> BrowserTab {
+  contestants = List.filled_by(field.size, who => {
+    Contestant { glass: Glass.all[who], name: letter(who), likeness: who, marks: field[who] }
+  })
+
+  show = Contest { title: "", subject: :people, qualities: ["X", "Y", "Z"], contestants }
+  open_tab("/#{Invitation { show, at: balance.even }.packed()}")
+}

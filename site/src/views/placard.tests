@@ -1,8 +1,5 @@
 import test_tabs { BrowserTab, css, open_tab, wait }
-import ../helpers { crowned, placard, sitter, weights }
-import ../rules/balance
-import ../rules/contest { Contest, Contestant, Glass }
-import ../rules/invitation { Invitation }
+import ../helpers { crowned, letter, open_contest, placard, sitter, weights }
 import ../rules/ranking { Marks }
 import ../rules/verdict
 
@@ -127,17 +124,6 @@ test "going to edit the contest brings back the whole window" {
   tab.click(sitter("Lord Dreary"))
   tab.click("Edit")
   expect tab.count(css(".pane")) == 7
-}
-
-fn letter(who: Size) -> Text { "ABCDE"[who..who + 1] }
-
-fn open_contest(field: [Marks]) -> BrowserTab {
-  contestants = List.filled_by(field.size, who => {
-    Contestant { glass: Glass.all[who], name: letter(who), likeness: who, marks: field[who] }
-  })
-
-  show = Contest { title: "", subject: :people, qualities: ["X", "Y", "Z"], contestants }
-  open_tab("/#{Invitation { show, at: balance.even }.packed()}")
 }
 
 fn with_glass(tab: BrowserTab) -> List<Text> {

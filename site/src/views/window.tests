@@ -1,5 +1,8 @@
-import test_tabs { css, open_blank_tab, open_tab }
-import ../helpers { point_at, spot, weights }
+import test_tabs { BrowserTab, css, open_blank_tab, open_tab }
+import ../helpers { letter, open_contest, point_at, spot, weights }
+import ../rules/contest { Glass }
+import ../rules/helpers as shapes
+import ../rules/ranking { Marks }
 
 with test_tabs
 
@@ -58,4 +61,91 @@ test "each pane has its owner's face, which beams while they lead" {
   expect tab.count(css(".medallion")) == 7
   expect tab.attribute(css("[data-owners='Baron Bullion'] .medallion rect"), "fill") == "#f0b020"
   expect tab.attribute(css(".pane:has([data-mood=beaming])"), "data-owners") == "Dame Prudence"
+}
+
+// A shape in the drawing, which is painted as far as `reach` on each side of its outline.
+data Coat { color: Text, shape: Polygon, reach: F64, is_filled: Bool = false }
+
+fn number(text: Str) -> F64 { text.to_float() else panic("'{text}' isn't a number") }
+
+fn attribute_of(tab: BrowserTab, selector: Str, name: Str) -> Text {
+  tab.attribute(css(selector), name) else panic("{selector} has no {name}")
+}
+
+fn shape_of(tab: BrowserTab, path: Str) -> Polygon {
+  outline = attribute_of(tab, path, "d")
+  Polygon(outline[1..outline.size - 1].split(' ').list().map(pair => {
+    (x, y) = pair.cut(',')
+    Point { x: number(x), y: number(y else "") }
+  }))
+}
+
+// What the window has drawn, from the bottom up. A pane's shards are read as one sheet.
+fn coats(tab: BrowserTab) -> List<Coat> {
+  var found = List<Coat>()
+  for i in 1..=tab.count(css(".window > g")) {
+    group = ".window > g:nth-of-type({i})"
+    if tab.count(css("{group} > .leading")) > 0 {
+      shape = shape_of(tab, "{group} > .leading")
+      color = attribute_of(tab, "{group} > path:first-of-type", "fill")
+      found.push(Coat { color, shape, reach: 0.0, is_filled: true })
+      found.push(Coat { color: "lead", shape, reach: 2.5 })
+    }
+
+    for layer in 1..=tab.count(css("{group} > .seam")) {
+      path = "{group} > path:nth-of-type({layer})"
+      reach = number(attribute_of(tab, path, "stroke-width")) / 2.0
+      found.push(Coat {
+        color: attribute_of(tab, path, "stroke"),
+        shape: shape_of(tab, path),
+        reach,
+      })
+    }
+  }
+
+  found
+}
+
+fn Coat.paints(self, point: Point) -> Bool {
+  if @is_filled { return shapes.covers(@shape, point) }
+  @shape.edges().any(((from, to)) => {
+    steps = from.distance_to(to).ceil().to_int_clamped(1, 500)
+    List
+      .filled_by(steps + 1, i => from + (to - from) * (F64(i) / F64(steps)))
+      .any(dab => dab.distance_to(point) <= @reach)
+  })
+}
+
+// Whether a patch of this color is left on top, near the middle of something that has it.
+fn can_be_seen(color: Str, drawn: [Coat]) -> Bool {
+  for coat in drawn.filter(it => it.color == color) {
+    var patch = 0
+    for x in -10..=10 {
+      for y in -10..=10 {
+        point = coat.shape.center() + Point { x: F64(x), y: F64(y) }
+        if drawn.last_where(it => it.paints(point))?.color == color { patch += 1 }
+        if patch == 12 { return true }
+      }
+    }
+  }
+
+  false
+}
+
+// E and F each win outright in a speck near the middle.
+const two_specks: List<Marks> = [
+  [2, 4, 9],
+  [4, 2, 9],
+  [2, 5, 8],
+  [6, 0, 10],
+  [8, 3, 5],
+  [7, 2, 7],
+  [10, 4, 2],
+  [0, 10, 5],
+]
+
+test "a speck of territory can be seen, though the speck beside it is drawn wider" {
+  drawn = coats(open_contest(two_specks))
+  expect can_be_seen(Glass.all[5].color, drawn)
+  expect can_be_seen(Glass.all[4].color, drawn)
 }
