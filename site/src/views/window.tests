@@ -1,6 +1,8 @@
+import random
 import test_tabs { BrowserTab, css, open_blank_tab, open_tab }
 import ../helpers { letter, open_contest, point_at, spot, weights }
 import ../rules/contest { Glass }
+import ../rules/territory
 import ../rules/helpers as shapes
 import ../rules/ranking { Marks }
 
@@ -148,4 +150,29 @@ test "a speck of territory can be seen, though the speck beside it is drawn wide
   drawn = coats(open_contest(two_specks))
   expect can_be_seen(Glass.all[5].color, drawn)
   expect can_be_seen(Glass.all[4].color, drawn)
+}
+
+// Draws close contests until one has two small panes that are nearly on top of each other.
+fn crowded_field(seed: Int) -> List<Marks> {
+  var dice = random.new(seed)
+  loop {
+    var field = List<Marks>()
+    while field.size < 6 + seed % 7 {
+      marks: Marks = [dice.below(11), dice.below(11), dice.below(11)]
+      if marks.sum() is 15 | 16 and not field.has(marks) { field.push(marks) }
+    }
+
+    small = glazing.window([], field).map(pane => pane.shape).filter(it => it.clearance() < 6.0)
+    for i, shape in small {
+      if small[..i].any(it => it.center().distance_to(shape.center()) < 9.0) { return field }
+    }
+  }
+}
+
+test "everyone who has territory can be seen in a crowded window, and nobody else can" {
+  set_time_limit(120s)
+  field = crowded_field(each(0..28))
+  drawn = coats(open_contest(field))
+  seen = Glass.all.filter(glass => can_be_seen(glass.color, drawn))
+  expect seen == territory.contenders(field).map(who => Glass.all[who])
 }
