@@ -1,6 +1,7 @@
 // Turns the territories into the panes of a stained-glass window.
+import math
 import ./balance { Balance }
-import ./polygon { Polygon }
+import ./polygon { Point, Polygon }
 import ./ranking { Marks, outclasses }
 import ./territory { has_territory }
 import ./triangle
@@ -11,6 +12,13 @@ pub data Pane { owners: List<Size>, shape: Polygon }
 
 // A line, a point, or a pane so thin that the lead around its neighbors would hide it.
 pub fn Pane.is_sliver(self) -> Bool { @shape.clearance() < 4.0 }
+
+// A sliver is drawn this wide, as a bead or a thread, with a pale rim on each side.
+pub fn Pane.seam_width(self) -> F64 {
+  if @shape.points.size == 1 { 20.0 } else { 8.0 }
+}
+
+pub const seam_rim = 2.0
 
 type Corners = List<Balance> where not it.is_empty()
 
@@ -131,6 +139,48 @@ pub fn window(blockers: [Size], field: [Marks]) -> List<Pane> {
   }
 
   panes_among(blockers, field)
+}
+
+// A bead in a pane's colors, which stands clear of the crowd and has a line back to the pane.
+pub data Pin { foot: Point, head: Pane }
+
+const pin_length = 36.0
+const pin_directions = 12
+
+// A pane needs this much room around its center to be made out.
+const min_patch = 2.0
+
+// A sliver is drawn wider than it is, and so can hide a small neighbor, which then gets a pin.
+pub fn pins(shown: [Pane]) -> List<Pin> {
+  claim every pin in result {
+    any pane in shown { pane.owners == pin.head.owners }
+  }
+
+  var taken = shown.map(pane => pane.shape.center()), found = List<Pin>()
+  for i, pane in shown {
+    foot = pane.shape.center()
+    if not shown[i + 1..].any(above => above.hides(foot)) { continue }
+    head = clearest_around(foot, taken)
+    taken.push(head)
+    found.push(Pin { foot, head: Pane { ..pane, shape: Polygon([head]) } })
+  }
+
+  found
+}
+
+fn Pane.hides(self, point: Point) -> Bool {
+  @is_sliver() and @shape.distance_to(point) < @seam_width() / 2.0 + seam_rim + min_patch
+}
+
+// Of the places that a pin can reach, the one that's least crowded.
+fn clearest_around(foot: Point, taken: [Point]) -> Point {
+  places = List.filled_by(pin_directions, i => {
+    angle = math.tau * F64(i) / F64(pin_directions)
+    foot + Point { x: angle.cos(), y: angle.sin() } * pin_length
+  })
+
+  places.min_by(place => taken.sum(other => 1.0 / (1.0 + place.distance_to(other)).powi(2)))
+    else panic("a pin has some directions")
 }
 
 pub data Shard { owner: Size, shape: Polygon }

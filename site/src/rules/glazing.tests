@@ -1,4 +1,5 @@
 import ./helpers { covers }
+import ./samples
 
 test "twins share a pane, a point comes last, and someone who is never first has none" {
   field: List<Marks> = [[3, 3, 3], [9, 0, 0], [1, 1, 1], [0, 9, 0], [9, 0, 0], [0, 0, 9]]
@@ -40,4 +41,11 @@ test "a rival who outclasses someone has glass in that verdict, even if they hav
   field: List<Marks> = [[9, 3, 2], [0, 5, 10], [6, 10, 0], [5, 7, 2], [4, 6, 1]]
   expect window([], field).map(pane => pane.owners) == [[0], [1], [2]]
   expect window(verdict.judge(field[4], field).blockers(), field).map(pane => pane.owners) == [[3]]
+}
+
+test "only a pane that's hidden has a pin" {
+  for sample in samples.all { expect pins(panes(sample.field())).is_empty() }
+
+  field: List<Marks> = [[2, 4, 9], [6, 0, 10], [8, 3, 5], [7, 2, 7], [10, 4, 2], [0, 10, 5]]
+  expect pins(panes(field)).map(pin => pin.head.owners) == [[2]]
 }

@@ -30,6 +30,20 @@ pub fn Polygon.edges(self) -> List<(Point, Point)> {
   List.filled_by(@points.size, i => (@points[i], @points[(i + 1) % @points.size]))
 }
 
+// How far a point is from the outline.
+pub fn Polygon.distance_to(self, point: Point) -> F64 {
+  @edges().map(((from, to)) => point.distance_to(nearest_between(from, to, point))).min()
+    else panic("a polygon has a corner")
+}
+
+fn nearest_between(from: Point, to: Point, point: Point) -> Point {
+  if from == to { return from }
+
+  (edge, offset) = (to - from, point - from)
+  along = (edge.x * offset.x + edge.y * offset.y) / (edge.x * edge.x + edge.y * edge.y)
+  from + edge * along.clamp(0.0, 1.0)
+}
+
 pub fn Polygon.area(self) -> F64 {
   @edges().sum(((from, to)) => triangle_area(@points[0], from, to))
 }

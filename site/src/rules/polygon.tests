@@ -17,3 +17,10 @@ test "a line has a center but no area" {
   expect line.area() == 0.0 and line.clearance() == 0.0
   expect line.center() == Point { x: 2.0, y: 1.0 }
 }
+
+test "a distance is to the nearest edge, or to the end of one" {
+  line = polygon([(0.0, 0.0), (4.0, 0.0)])
+  expect line.distance_to(Point { x: 1.0, y: 2.0 }) == 2.0
+  expect line.distance_to(Point { x: 7.0, y: 4.0 }) == 5.0
+  expect polygon([(1.0, 1.0)]).distance_to(Point { x: 4.0, y: 5.0 }) == 5.0
+}

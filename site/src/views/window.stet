@@ -1,6 +1,6 @@
 // The stained-glass triangle, which has every balance in the color of its winner.
 import ../portraits/portrait
-import ../rules/glazing { Pane }
+import ../rules/glazing { Pane, Pin }
 import ../rules/polygon { Point, Polygon }
 import ../rules/ranking
 import ../rules/triangle
@@ -57,6 +57,7 @@ pub view StainedGlass() {
         if pane.is_sliver() { <Seam pane={pane}/> } else { <Glass pane={pane} is_lit={is_lit}/> }
       </g>
     }
+    for i, pin in glazing.pins(@panes) key i { <Callout pin={pin}/> }
     <Ring/>
   </svg>
 }
@@ -136,11 +137,26 @@ view Medallions(pane: Pane, mood: portrait.Mood) {
 
 // A sliver is drawn as a thread or a bead, with a layer for each owner.
 view Seam(pane: Pane) {
-  width = if pane.shape.points.size == 1 { 20.0 } else { 8.0 }
+  width = pane.seam_width()
 
-  <path class="seam" d={path_of(pane.shape)} stroke="#fff6dd" stroke-width={width + 4.0}/>
+  <path
+    class="seam"
+    d={path_of(pane.shape)}
+    stroke="#fff6dd"
+    stroke-width={width + 2.0 * glazing.seam_rim}
+  />
   for layer, who in pane.owners key who {
     thinner = width * (1.0 - F64(layer) / F64(pane.owners.size))
     <path class="seam" d={path_of(pane.shape)} stroke={color_of(who)} stroke-width={thinner}/>
   }
+}
+
+view Callout(pin: Pin) {
+  head = pin.head.shape.center()
+
+  <g class="pin">
+    <title>{library.current.names(pin.head.owners)}</title>
+    <line x1={pin.foot.x} y1={pin.foot.y} x2={head.x} y2={head.y}/>
+    <Seam pane={pin.head}/>
+  </g>
 }
