@@ -10,14 +10,14 @@ import os from "node:os";
 import path from "node:path";
 import { setTimeout as sleep } from "node:timers/promises";
 
-const { SITE, PORT, CHROME, CHROME_PATH } = process.env;
+const { SITE, CHROME, CHROME_PATH, STET_NO_BROWSER_SANDBOX } = process.env;
 const types = { ".html": "text/html", ".js": "text/javascript", ".css": "text/css" };
 const profile = fs.mkdtempSync(path.join(os.tmpdir(), "gallery-"));
 let chromium;
 
 function crash() {
-  if (chromium?.pid) process.kill(-chromium.pid, "SIGKILL");
-  chromium = undefined;
+  const isRunning = chromium?.pid && chromium.exitCode === null && chromium.signalCode === null;
+  if (isRunning) process.kill(-chromium.pid, "SIGKILL");
 }
 
 process.on("exit", () => {
@@ -32,16 +32,18 @@ const server = http.createServer((request, response) => {
   response.setHeader("content-type", types[path.extname(file)] ?? "text/plain");
   response.end(fs.readFileSync(file));
 });
-await once(server.listen(PORT, "127.0.0.1"), "listening");
+await once(server.listen(0, "127.0.0.1"), "listening");
+const url = `http://127.0.0.1:${server.address().port}/`;
 
 // Starts the browser on the gallery, and gives a function that runs an expression there.
 async function openGallery() {
   const flags = ["--headless", "--remote-debugging-pipe", `--user-data-dir=${profile}`];
-  if (process.getuid() === 0) flags.push("--no-sandbox");
+  if (STET_NO_BROWSER_SANDBOX) flags.push("--no-sandbox");
   chromium = spawn(CHROME ?? CHROME_PATH ?? "chromium", flags, {
     detached: true,
-    stdio: ["ignore", "ignore", "ignore", "pipe", "pipe"],
+    stdio: ["ignore", "ignore", "inherit", "pipe", "pipe"],
   });
+  chromium.on("exit", (_, signal) => assert.equal(signal, "SIGKILL", "the browser ended early"));
 
   const [requests, replies] = chromium.stdio.slice(3);
   const waiting = [];
@@ -58,7 +60,7 @@ async function openGallery() {
       requests.write(`${JSON.stringify({ id, method, params, sessionId })}\0`);
     });
 
-  const { targetId } = await send("Target.createTarget", { url: `http://127.0.0.1:${PORT}/` });
+  const { targetId } = await send("Target.createTarget", { url });
   const { sessionId } = await send("Target.attachToTarget", { targetId, flatten: true });
   return async (expression) =>
     (await send("Runtime.evaluate", { expression }, sessionId))?.result.value;

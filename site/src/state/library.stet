@@ -11,7 +11,12 @@ import ../rules/shelf
 var history = undo.History<Contest>.new()
 var last_edit: Edit? = none
 
-live store = storage.slot("contests", shelf.first_visit, on.outside_change: forget_history())
+// Earlier versions of the page saved here, and a visitor who had one starts from that.
+live earlier_store = storage.slot("contests", shelf.first_visit)
+
+// This is the area that outlasts a crash of the browser.
+live store =
+  storage.slot("contests", @earlier_store.value, area: :unsent, on.outside_change: forget_history())
 
 pub live contests = @store.value.contests
 pub live open = @store.value.open

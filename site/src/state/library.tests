@@ -1,19 +1,22 @@
 import json
-import test_tabs { BrowserTab, open_tab }
+import test_tabs { BrowserTab, open_blank_tab, open_tab }
 import ../helpers { title }
+import ../rules/balance
 import ../rules/contest { Contest }
+import ../rules/editing
+import ../rules/invitation { Invitation }
 import ../rules/samples
 import ../rules/shelf { Shelf }
 
 with test_tabs
 
 fn saved(tab: BrowserTab) -> Shelf {
-  json.decode<Shelf>(tab.stored(:local, "contests") else panic("nothing is saved"))
+  json.decode<Shelf>(tab.stored(:unsent, "contests") else panic("nothing is saved"))
 }
 
 // Saves as another tab would, if this one was frozen or hadn't had the news yet.
 fn save_unheard(tab: BrowserTab, theirs: Shelf) {
-  tab.store(:local, "contests", json.encode(theirs), is_heard: false)
+  tab.store(:unsent, "contests", json.encode(theirs), is_heard: false)
 }
 
 test "a change goes to the contest on show, though another tab has just opened a different one" {
@@ -58,4 +61,26 @@ test "edits that couldn't be saved are reported, and are saved once there's room
   tab.set_storage_full(false)
   tab.type("First quality", "Charm")
   expect saved(tab).current().title == "Mine" and saved(tab).current().qualities[0] == "Charm"
+}
+
+test "contests that an earlier version saved are carried over, along with later edits" {
+  var earlier = shelf.first_visit
+  earlier.admit(Contest { ..samples.pets, title: "Mine" })
+  tab = open_blank_tab()
+  tab.store(:local, "contests", json.encode(earlier))
+  tab.visit("/")
+  expect title(tab) == "Mine"
+  tab.click("Edit")
+  tab.type("Title", "Still mine")
+  tab.reload()
+  expect title(tab) == "Still mine" and saved(tab).contests[..3] == samples.all
+}
+
+test "a link that's the first thing opened since that version loses none of them" {
+  var earlier = shelf.first_visit
+  earlier.admit(Contest { ..samples.pets, title: "Mine" })
+  tab = open_blank_tab()
+  tab.store(:local, "contests", json.encode(earlier))
+  tab.visit("/#{Invitation { show: editing.blank, at: balance.even }.packed()}")
+  expect saved(tab).contests == earlier.contests + [editing.blank]
 }

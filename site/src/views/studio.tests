@@ -126,7 +126,7 @@ type Visits = List<Visit> where it.size <= 10
 test "Undo and Redo stop at each version that a visit to a control has left" (visits: Visits) {
   set_time_limit(120s)
   tab = new_contest()
-  var versions: List<Text?> = [tab.stored(:local, "contests")], at = 0
+  var versions: List<Text?> = [tab.stored(:unsent, "contests")], at = 0
   for visit in visits {
     tab.focus("Share")
     match visit {
@@ -146,7 +146,7 @@ test "Undo and Redo stop at each version that a visit to a control has left" (vi
       }
     }
 
-    now = tab.stored(:local, "contests")
+    now = tab.stored(:unsent, "contests")
     if visit is not (:go_back | :go_forward) and now != versions[at] {
       at += 1
       versions.truncate(at)
@@ -159,7 +159,7 @@ test "Undo and Redo stop at each version that a visit to a control has left" (vi
 
   for earlier in reverse 0..at {
     tab.click("Undo")
-    expect tab.stored(:local, "contests") == versions[earlier]
+    expect tab.stored(:unsent, "contests") == versions[earlier]
   }
 }
 

@@ -40,7 +40,7 @@ test "if two tabs delete the same contest at once, no other is lost" {
 
 test "saved data that's damaged gives way to the samples" {
   tab = open_tab("/")
-  tab.store(:local, "contests", `{"contests":[],"open":0}`)
+  tab.store(each(:unsent, :local), "contests", `{"contests":[],"open":0}`)
   tab.reload()
   expect title(tab) == "The Royal Suitors"
 }
