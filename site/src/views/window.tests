@@ -65,6 +65,15 @@ test "each pane has its owner's face, which beams while they lead" {
   expect tab.attribute(css(".pane:has([data-mood=beaming])"), "data-owners") == "Dame Prudence"
 }
 
+test "two qualities' names in capitals don't run into each other" {
+  tab = open_tab("/")
+  tab.click("Edit")
+  tab.type("Second quality", "GOOD WITH CHILDREN")
+  tab.type("Third quality", "VALUE FOR MONEY AND WARMTH")
+  labels = tab.bounding_boxes(css(".corner"))
+  expect not labels[1].overlaps(labels[2])
+}
+
 // A shape in the drawing, which is painted as far as `reach` on each side of its outline.
 data Coat { color: Text, shape: Polygon, reach: F64, is_filled: Bool = false }
 
