@@ -74,6 +74,25 @@ test "two qualities' names in capitals don't run into each other" {
   expect not labels[1].overlaps(labels[2])
 }
 
+test "the qualities' names stay apart and in the drawing, whatever their letters and length" {
+  set_time_limit(120s)
+  tab = open_tab("/")
+  tab.click("Edit")
+  frame = tab.bounding_box(css(".window"))
+  for character in ["i", "m", "W", "Ж", "—"] {
+    for length in [3, 12, 19, 32] {
+      for field in ["First quality", "Second quality", "Third quality"] {
+        tab.type(field, character.repeat(length))
+      }
+
+      expect tab.texts(css(".corner")) == List.filled(3, character.repeat(length))
+      labels = tab.bounding_boxes(css(".corner"))
+      expect not labels[1].overlaps(labels[2])
+      expect labels.all(it => frame.x <= it.x and it.x + it.width <= frame.x + frame.width)
+    }
+  }
+}
+
 // A shape in the drawing, which is painted as far as `reach` on each side of its outline.
 data Coat { color: Text, shape: Polygon, reach: F64, is_filled: Bool = false }
 
