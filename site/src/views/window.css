@@ -3,7 +3,9 @@
 
 .stone { fill: #1a1220; stroke: var(--gold); stroke-width: 3; stroke-linejoin: round }
 .studs { fill: none; stroke: var(--gold); stroke-width: 5; stroke-linecap: round; stroke-dasharray: 0 14.85 }
-.corner { fill: var(--cream); font-style: italic }
+.corners { display: grid; grid-auto-flow: column; grid-auto-columns: minmax(0, max-content); justify-content: space-between; align-items: baseline; gap: 12px; line-height: 36px }
+.corner { overflow: hidden; padding-inline: 2px; color: var(--cream); font-style: italic; text-overflow: ellipsis; white-space: nowrap }
+.corners:has(> :only-child) { justify-content: center }
 
 .shard { stroke: #1a1220; stroke-opacity: 0.4; stroke-width: 1.2; stroke-linejoin: round }
 .leading { stroke: #1a1220; stroke-width: 5; stroke-linejoin: round }

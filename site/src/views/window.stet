@@ -83,14 +83,23 @@ view Surround() {
   </defs>
   <path class="stone" d="M250,-36 531,451 -31,451Z"/>
   <path class="studs" d="M250,-20 517.3,443 -17.3,443Z"/>
-  <Corner name={library.current.quality(0)} x="250" y="-50" text-anchor="middle"/>
-  <Corner name={library.current.quality(1)} x="-32" y="482"/>
-  <Corner name={library.current.quality(2)} x="532" y="482" text-anchor="end"/>
+  <Corners top="-77"><Corner name={library.current.quality(0)}/></Corners>
+  <Corners top="455">
+    <Corner name={library.current.quality(1)}/>
+    <Corner name={library.current.quality(2)}/>
+  </Corners>
 }
 
-// A long name is set smaller, so that the two along the bottom don't meet.
-view Corner(name: Str, ...text) {
-  <text class="corner" font-size={min(27, 520 / max(name.char_count(), 1))} ...>{name}</text>
+// These are laid out as HTML, so that the browser keeps them apart however wide their letters are.
+view Corners(top: Str, children: view()) {
+  <foreignObject x="-32" y={top} width="564" height="38">
+    <div class="corners">children()</div>
+  </foreignObject>
+}
+
+// A long name is set smaller, so that it seldom has to be cut short.
+view Corner(name: Str) {
+  <span class="corner" style.font-size="{min(27, 520 / max(name.char_count(), 1))}px">{name}</span>
 }
 
 view Glass(pane: Pane, is_lit: Bool) {
