@@ -19,6 +19,11 @@ test "a tie at sevenths is worded exactly" {
   }
 }
 
+test "a line can't break in the middle of a score" {
+  show = show_of([[8, 0, 0], [0, 4, 0], [0, 0, 2], [2, 1, 1]])
+  expect outcome(show, Balance { parts: [1, 2, 4] }).cut_last(' ').1 == "1\u{a0}1/7."
+}
+
 test "a blend of two names only its members" {
   show = show_of([[4, 4, 4], [0, 0, 10], [9, 1, 5], [1, 8, 5]])
   expect notice(show, 0, verdict.judge([4, 4, 4], show.field())).body
