@@ -43,3 +43,7 @@ test "a weight or a score is never rounded for show" (marks: Marks, at: Balance)
     expect above * number.denominator == number.numerator * below
   }
 }
+
+test "a weight or a score has no space at which a line could break" (marks: Marks, at: Balance) {
+  for number in [at.weight(0), ranking.score(marks, at)] { expect not number.exact().has(' ') }
+}
