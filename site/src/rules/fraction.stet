@@ -18,13 +18,14 @@ pub fn Fraction.exact(self) -> Text {
   mixed_number(units, rest / divisor, @denominator / divisor)
 }
 
+// The space is one at which a line can't break, or "6" could be read as the whole of "6 2/7".
 fn mixed_number(units: Int, above: Int, below: Int) -> Text {
   if below == 3 {
     thirds = if above == 1 { "⅓" } else { "⅔" }
     return if units == 0 { thirds } else { "{units}{thirds}" }
   }
 
-  if units == 0 { "{above}/{below}" } else { "{units} {above}/{below}" }
+  if units == 0 { "{above}/{below}" } else { "{units}\u{a0}{above}/{below}" }
 }
 
 pub fn common_divisor(a: Int, b: Int) -> Int {

@@ -10,7 +10,7 @@ expect written(605, 100) == "6.05"
 expect written(1, 8) == "0.125"
 expect written(100, 3) == "33⅓"
 expect written(4, 6) == "⅔"
-expect written(88, 14) == "6 2/7"
+expect written(88, 14) == "6\u{a0}2/7"
 expect written(1, 16) == "1/16"
 
 test "two numbers read the same only if they are equal" {
@@ -27,7 +27,7 @@ fn digits(text: Str) -> Int { text.parse_digits(10) else panic("'{text}' isn't a
 
 // Reads a number as a visitor would, and gives it as a numerator and a denominator.
 fn read_back(shown: Str) -> (Int, Int) {
-  text = shown.replace("⅓", " 1/3").replace("⅔", " 2/3")
+  text = shown.replace("\u{a0}", " ").replace("⅓", " 1/3").replace("⅔", " 2/3")
   if text.cut('.') is (units, some(places)) {
     return (digits("{units}{places}"), 10.pow(places.size))
   }

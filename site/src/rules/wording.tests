@@ -15,7 +15,7 @@ test "a tie at sevenths is worded exactly" {
   show = show_of([[8, 0, 0], [0, 4, 0], [0, 0, 2], [2, 1, 1]])
   expect flattery(show, 3, Balance { parts: [1, 2, 4] }) == Notice {
     heading: "D is second to none",
-    body: "Simply count X for 14 2/7%, Y for 28 4/7% and Z for 57 1/7%. Then A, B, C and D are level for first, on 1 1/7.",
+    body: "Simply count X for 14\u{a0}2/7%, Y for 28\u{a0}4/7% and Z for 57\u{a0}1/7%. Then A, B, C and D are level for first, on 1\u{a0}1/7.",
   }
 }
 

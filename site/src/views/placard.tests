@@ -158,7 +158,9 @@ test "in an awkward contest, a click shows the verdict on whoever was clicked" {
     answer = verdict.judge(marks, field)
     expect tab.texts(css(".blocker .name")) == answer.blockers().map(letter)
     if answer is :flattered(at) {
-      expect weights(tab) == [0, 1, 2].map(quality => "{at.weight(quality).exact()}%")
+      // A tab reads every kind of space as a plain one.
+      offered = [0, 1, 2].map(quality => "{at.weight(quality).exact()}%".replace("\u{a0}", " "))
+      expect weights(tab) == offered
       expect crowned(tab).has(letter(who))
     } else {
       expect placard(tab)[0] == "No flattery can help {letter(who)}"
