@@ -7,11 +7,14 @@ import ./state/rooms { Room }
 import ./state/viewing
 import ./views/placard { Placard }
 import ./views/scores { Scores }
+import ./views/sharing { BrowserCopier, Copier }
 import ./views/sliders { Sliders }
 import ./views/studio { Studio }
 import ./views/toolbar { Toolbar }
 import ./views/wall { PortraitWall }
 import ./views/window { StainedGlass }
+
+with Copier = BrowserCopier {}
 
 // The built page works from any folder of a site.
 const config = site.Config { base: "./" }

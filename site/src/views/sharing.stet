@@ -9,6 +9,19 @@ import ../state/library
 import ../state/rooms
 import ../state/viewing
 
+// The clipboard is behind a port so that a test can have it refuse.
+pub port Copier {
+  write(text: Str) within forever -> copied | refused
+}
+
+pub data BrowserCopier {}
+
+pub BrowserCopier is Copier {
+  fn write(self, text: Str) -> Copier.write {
+    if await Clipboard.write(text) { :copied } else { :refused }
+  }
+}
+
 task open_invitation {
   restart on router.fragment()
 
@@ -34,7 +47,7 @@ pub view ShareButton() {
     (page, _) = router.url.cut('#')
     link =
       "{window.origin}{page}#{Invitation { show: library.current, at: viewing.weights }.packed()}"
-    if await Clipboard.write(link) {
+    if await Copier.write(link) is :copied {
       toasts.show("Copied a link to this contest, at this balance.", kind: :success)
     } else {
       @uncopied = link

@@ -36,3 +36,20 @@ test "a link that's cut short is reported" {
   expect tab.is_visible("That link is damaged, so its contest couldn't be opened.")
   expect title(tab) == "The Royal Suitors"
 }
+
+type RefusingCopier {}
+
+RefusingCopier is Copier {
+  fn write(self, _text: Str) -> Copier.write { :refused }
+}
+
+test "if the browser won't copy a link, it's shown in a box, and works"
+    with Copier = RefusingCopier {} {
+  tab = open_tab("/")
+  tab.type("Weight of Wit", "60")
+  tab.click("Share")
+  (_, fragment) = tab.value("Copy this link").cut('#')
+  expect weights(open_tab("/#{fragment else ""}", browser: "friend")) == ["60%", "20%", "20%"]
+  tab.click("Done")
+  expect not tab.is_visible("Copy this link")
+}
