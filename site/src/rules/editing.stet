@@ -31,11 +31,30 @@ spec fn Edit.is_about(self, glass: Glass) -> Bool {
   }
 }
 
+spec fn Edit.keeps_the_rest(self, before: Contestant, after: Contestant) -> Bool {
+  after.glass == before.glass
+    and (after.name == before.name or self is :rename(_, _))
+    and (after.likeness == before.likeness or self is :repaint(_, _))
+    and every q in 0..3 {
+      after.marks[q] == before.marks[q] or (self is :set_mark(_, it, _) and it == q)
+    }
+}
+
 // An edit that isn't possible, such as one to a contestant who has gone, does nothing.
 pub fn apply(edit show: Contest, change: Edit) {
   // No contestant is changed or lost by an edit that isn't about them.
   claim every before in old show.contestants {
     change.is_about(before.glass) or show.contestants.has(before)
+  }
+
+  // Only a removal loses anyone, and nothing that was typed or slid goes but what's being edited.
+  claim change is :retitle(_) or show.title == old show.title
+  claim every q in 0..3 {
+    show.qualities[q] == old show.qualities[q] or (change is :rename_quality(it, _) and it == q)
+  }
+
+  claim change is :remove(_) or every i, before in old show.contestants {
+    i < show.contestants.size and change.keeps_the_rest(before, show.contestants[i])
   }
 
   match change {

@@ -52,8 +52,10 @@ spec fn is_best_offer(at: Balance, marks: Marks, field: [Marks]) -> Bool {
 pub fn judge(marks: Marks, field: [Marks]) -> Verdict {
   require field.size <= max_contestants
 
-  // A balance is offered to just those who are first, or level for first, somewhere.
+  // A balance is offered to just those who are first, or level for first, somewhere. Rivals are
+  // named for just the others.
   claim (result is :flattered(_)) == has_territory(marks, field)
+  claim result.blockers().is_empty() == has_territory(marks, field)
 
   // The offered balance really puts the contestant first, or level for first.
   claim if result is :flattered(at) {
@@ -73,7 +75,8 @@ pub fn judge(marks: Marks, field: [Marks]) -> Verdict {
   // If any rivals are better on all three qualities, then just those are named, once each.
   claim (result is :outclassed(_)) == any rival in field { outclasses(rival, marks) }
   claim if result is :outclassed(rivals) {
-    rivals == range_list(0, field.size).filter(who => outclasses(field[who], marks))
+    result.blockers() == rivals
+      and rivals == range_list(0, field.size).filter(who => outclasses(field[who], marks))
   }
 
   // Otherwise everyone who is named has territory.
