@@ -35,8 +35,12 @@ pub fn title(tab: BrowserTab) -> Text { tab.texts(css(".exhibit h2")).join("|") 
 pub fn letter(who: Size) -> Text { "ABCDEFGHIJKL"[who..who + 1] }
 
 pub fn open_contest(field: [Marks]) -> BrowserTab {
-  contestants = List.filled_by(field.size, who => {
-    Contestant { glass: Glass.all[who], name: letter(who), likeness: who, marks: field[who] }
+  open_named(List.filled_by(field.size, who => (letter(who), field[who])))
+}
+
+pub fn open_named(entries: [(Text, Marks)]) -> BrowserTab {
+  contestants = List.filled_by(entries.size, who => {
+    Contestant { glass: Glass.all[who], name: entries[who].0, likeness: who, marks: entries[who].1 }
   })
 
   show = Contest { title: "", subject: :people, qualities: ["X", "Y", "Z"], contestants }

@@ -1,5 +1,5 @@
 import test_tabs { BrowserTab, css, open_tab, wait }
-import ../helpers { crowned, letter, open_contest, placard, sitter, weights }
+import ../helpers { crowned, letter, open_contest, open_named, placard, sitter, weights }
 import ../rules/ranking { Marks }
 import ../rules/verdict
 
@@ -89,6 +89,36 @@ test "someone who is outclassed is shown the rivals who beat them, and the balan
   ]
   expect tab.texts(css(".blocker .name")) == ["Lady Quill", "Dame Prudence"]
   expect weights(tab) == ["33⅓%", "33⅓%", "33⅓%"]
+}
+
+test "a rival who can never win is named, and gets no glass" {
+  tab = open_named([
+    ("Ada", [9, 3, 2]),
+    ("Ben", [0, 5, 10]),
+    ("Cleo", [6, 10, 0]),
+    ("Dov", [5, 7, 2]),
+    ("Eli", [4, 6, 1]),
+  ])
+  tab.click(sitter("Eli"))
+  expect tab.attribute(css(".window"), "aria-label")
+    == "A triangle of every balance, divided among Ada, Ben and Cleo"
+  expect tab.count(css(".pane")) == 3 and tab.attribute(css(".pane.lit"), "data-owners") == "Cleo"
+  expect tab.texts(css(".sitter:has(.ribbon) .name")) == ["Dov"]
+  expect placard(tab) == [
+    "No flattery can help Eli",
+    "Dov has higher marks for all three qualities.",
+    "Here, Dov is 1 ahead.",
+    "To have a chance, Eli would need 8 for X, 10 for Y or 6 for Z.",
+  ]
+}
+
+test "a verdict about a blend divides the glass, and one about being outclassed doesn't" {
+  tab = open_tab("/")
+  for (name, panes) in [("Lord Dreary", 7), ("Sir Middling", 2), ("Lord Dreary", 7)] {
+    tab.click(sitter(name))
+    expect tab.count(css(".pane")) == panes
+    expect placard(tab)[2].starts_with("The glass now shows who is in the way.") == (panes == 2)
+  }
 }
 
 test "the glass shows only the blockers while the visitor tries other balances" {
