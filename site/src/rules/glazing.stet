@@ -1,6 +1,7 @@
 // Turns the territories into the panes of a stained-glass window.
 import math
 import ./balance { Balance }
+import ./contest
 import ./polygon { Point, Polygon }
 import ./ranking { Marks, outclasses }
 import ./territory { has_territory }
@@ -139,6 +140,14 @@ pub fn window(blockers: [Size], field: [Marks]) -> List<Pane> {
   }
 
   panes_among(blockers, field)
+}
+
+// Someone who is never first, or level for first, has no glass, whoever has been asked about.
+pub proof fn only_winners_have_glass(asked: Size, field: [Marks]) {
+  require asked < field.size <= contest.max_contestants
+  claim every pane in window(verdict.judge(field[asked], field).blockers(), field) {
+    every who in pane.owners { has_territory(field[who], field) }
+  }
 }
 
 // A bead in a pane's colors, which stands clear of the crowd and has a line back to the pane.

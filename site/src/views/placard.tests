@@ -1,6 +1,7 @@
 import test_tabs { BrowserTab, css, open_tab, wait }
 import ../helpers { crowned, letter, open_contest, open_named, placard, sitter, weights }
 import ../rules/ranking { Marks }
+import ../rules/territory
 import ../rules/verdict
 
 with test_tabs
@@ -174,6 +175,7 @@ const awkward_fields: List<List<Marks>> = [
   [[1, 1, 1], [5, 5, 5], [0, 0, 10], [6, 6, 6], [9, 2, 2]],  // A blocker who is outclassed.
   [[5, 7, 4], [4, 2, 8], [5, 9, 3], [7, 0, 4], [4, 4, 5]],  // A sliver, with no whole percentages.
   [[9, 3, 2], [0, 5, 10], [6, 10, 0], [5, 7, 2], [3, 6, 5]],  // A blend of three.
+  [[9, 3, 2], [0, 5, 10], [6, 10, 0], [5, 7, 2], [4, 6, 1]],  // A blocker who is outflanked.
 ]
 
 // The verdicts themselves are proved, so this is about what the page does with them.
@@ -182,6 +184,7 @@ test "in an awkward contest, a click shows the verdict on whoever was clicked" {
   field = awkward_fields[each(0..awkward_fields.size)]
   tab = open_contest(field)
   tab.set_frame_rate(4)
+  winners = territory.contenders(field).map(letter)
   for who, marks in field {
     tab.click(sitter(letter(who)))
     wait(2s)
@@ -197,6 +200,8 @@ test "in an awkward contest, a click shows the verdict on whoever was clicked" {
       expect not crowned(tab).has(letter(who)) and not with_glass(tab).has(letter(who))
     }
 
+    expect with_glass(tab).all(name => winners.has(name))
+    if answer is not :outflanked(_) { expect with_glass(tab) == winners }
     for other, own in field {
       is_outclassed = field.any(it => it[0] > own[0] and it[1] > own[1] and it[2] > own[2])
       expect not (is_outclassed and with_glass(tab).has(letter(other)))
