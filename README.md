@@ -17,12 +17,6 @@ It's written in Stet, whose pages are experimental, and it has been tried only i
     stet prove          # proves the claims
     stet release        # writes the site to site/dist
 
-## Questions for the owner
-
-1. **Should someone with no territory ever have glass?** With A 9, 3, 2; B 0, 5, 10; C 6, 10, 0; D 5, 7, 2 and E 4, 6, 1, a click on E gives D the whole window, while Scores says that D's territory is "None". The glass there means "in the way", but could be read as "wins". The alternative is to keep the real window when someone is beaten on all three, and name the rivals only on the wall and the placard.
-2. **Is a win outright worth awkward fractions?** 5, 7, 4 against 4, 2, 8; 5, 9, 3 and 7, 0, 4 is offered 52 7/9%, 15 5/18% and 31 17/18%, which no drag or slider can return to. The alternative is 52%, 16% and 32%, where it's only level.
-3. **Should a visitor be told if their saved contests can't be read?** They get the samples without a word, or what they had in an earlier version of the page. The text is set aside in the browser, but nothing offers it back. The page isn't known to write such text itself.
-
 ## The rules that it keeps
 
 A balance is a ratio of whole numbers, and a score is the weighted average of three marks. Neither is ever rounded, even for show. Someone who is level for first only at 1 : 2 : 4 gets a bead of glass there, and is offered 14 2/7%, 28 4/7% and 57 1/7%.
@@ -32,8 +26,8 @@ A balance is a ratio of whole numbers, and a score is the weighted average of th
 | Weights always add up to the same whole. | The three weights of any balance add up to exactly 100%. | Writing them out, and where a drag puts them. |
 | Rankings use exact scores, with ties shown. | Everyone is ranked once, in order. A place is one more than the number who score higher, as in 1, 2, 2, 4. It's marked as tied just when someone else has that score. | Writing out the scores, the plates, the table, and the portraits' sizes. |
 | The offered balance really puts its contestant first, or level for first. | No rival scores more at an offered balance. One is level there only if they're level wherever the contestant is first. The offer is in whole percentages if any of those is as good. | That it's the one nearest the middle of the territory, and that the glide lands on it. |
-| Someone who is beaten on all three qualities never gets territory. | They own no pane, either in the whole window or in the one that a verdict shows. | That the page draws just those panes, in their owners' colors. |
-| Whoever is first somewhere has territory. | Just those who are first or level at some balance own a pane, which is made from the corners of their territory. They're first or level at each corner, and between any two balances where they are, and no such balance is outside the corners. A verdict's window is the same, among the rivals that it names. | Placing and joining the corners on the screen, which uses floating point. That each pane can be seen, that nobody has two, that each owner of a shared pane has some of its shards, and a territory's size. |
+| Someone who is never first or level for first never has glass. That includes anyone who is beaten on all three qualities. | They own no pane, whether no verdict is open or the verdict on any contestant is. | That the page draws just those panes, in their owners' colors. |
+| Whoever is first somewhere has territory. | Just those who are first or level at some balance own a pane, which is made from the corners of their territory. They're first or level at each corner, and between any two balances where they are, and no such balance is outside the corners. A verdict about a blend has such a window among the rivals that it names, and any other leaves the window as it is. | Placing and joining the corners on the screen, which uses floating point. That each pane can be seen, that nobody has two, that each owner of a shared pane has some of its shards, and a territory's size. |
 | A click always gets a verdict. | For up to 12 contestants, the search ends without an error. It offers a balance to just those who are first or level somewhere. | Putting the verdict into words, and showing it for the portrait that was clicked. |
 | The right rivals are named. | If no balance is offered, then at every balance one of the rivals who are named is ahead. If any are better on all three qualities, just those are named. Otherwise each has territory, their blend wins on all three, and no smaller group of rivals with territory would do. | That the blend's recipe is a simple one, and who is said to be ahead at the present balance. |
 | The mark that it would take to have a chance is right. | Changing that one mark gives the contestant territory if it's made at least that high, and not otherwise. | The sentence that gives it. |
@@ -48,7 +42,7 @@ It's also proved that adding a contest to the saved ones changes none of the oth
 - "Beaten on all three" means strictly. Someone who matches the best mark for one quality is level in that corner, and gets a bead there. Those with the same marks share a pane.
 - Drags and sliders move in whole percentages. An offer has no tie that could be avoided. It's in whole percentages too, if any of those has no such tie, and is then the one of them nearest the middle of the territory. So a win outright in awkward fractions is preferred to a tie in whole percentages.
 - If any rivals beat someone on all three qualities, they're all named. Otherwise the page names two or three rivals who shut them out together. Each of those has territory, and no smaller group of rivals with territory would do. Another group of the same size might, and so might a smaller one that has someone with no territory in it.
-- While either kind of verdict is open, the glass is divided among just the rivals that it names. So one who beats the contestant on all three qualities can have glass there, though they have none in the whole window.
+- While a verdict about a blend is open, the glass is divided among just the rivals that it names. Those who beat someone on all three qualities are named on the wall and the placard alone, since they may have no territory themselves.
 - The size of a territory is the one figure that's rounded. A very thin one is drawn wider than it is, so that it can be seen. If that would hide a small neighbor, the neighbor gets a pin: a bead in its color, with a line back to it.
 - Contests are saved in the browser, and all of its tabs show the same one. A link holds its whole contest, so nothing is sent to a server. A change is refused, with a message, if another tab has just changed or deleted its contest. A browser has no lock on its storage, so if two tabs save within a few milliseconds, one change may be lost.
 - Contests outlast a crash of the browser, and come back a moment after the page next opens. If that's by a link, they may take the place of the link's contest, and the link then has to be opened again. The balance isn't saved.

@@ -6,7 +6,7 @@ import ./polygon { Point, Polygon }
 import ./ranking { Marks, outclasses }
 import ./territory { has_territory }
 import ./triangle
-import ./verdict
+import ./verdict { Verdict }
 
 // A pane has several owners if they're level all over it, as twins are.
 pub data Pane { owners: List<Size>, shape: Polygon }
@@ -105,48 +105,41 @@ fn panes_among(chosen: [Size], field: [Marks]) -> List<Pane> {
   among.map(pane => Pane { ..pane, owners: pane.owners.map(i => chosen[i]) })
 }
 
-// While a verdict names some rivals, the glass is divided among just them.
-pub fn window(blockers: [Size], field: [Marks]) -> List<Pane> {
-  require every who in blockers { who < field.size }
-  claim identical(
-    result,
-    if blockers.is_empty() { panes(field) } else { panes_among(blockers, field) },
-  )
+// While a verdict about a blend is open, the glass is divided among just the blend's members.
+pub fn window(answer: Verdict?, field: [Marks]) -> List<Pane> {
+  require if answer is some(:outflanked(mixture)) {
+    every who in mixture.members() { who < field.size }
+  }
 
-  // Nobody who is beaten on all three qualities has glass. `judge` claims this of its blockers.
-  claim if verdict.has_its_betters(blockers, field) {
-    every pane in result {
-      every who in pane.owners {
-        every rival in field { not outclasses(rival, field[who]) }
-      }
+  claim identical(result, match answer {
+    some(:outflanked(mixture)) => panes_among(mixture.members(), field)
+    else => panes(field)
+  })
+
+  claim every pane in result {
+    every who in pane.owners {
+      who < field.size
+        and if answer is some(:outflanked(mixture)) {
+          mixture.members().has(who)
+        } else {
+          has_territory(field[who], field)
+        }
     }
   }
 
-  prove every marks in field {
-    every rival in field {
-      if outclasses(rival, marks) { not has_territory(marks, field) }
-    }
-  }
-
-  if blockers.is_empty() { return panes(field) }
-
-  spec few = blockers.map(who => field[who])
-  prove every who in blockers {
-    every other in 0..field.size {
-      if blockers.has(other) and outclasses(field[other], field[who]) {
-        not has_territory(field[who], few)
-      }
-    }
-  }
-
-  panes_among(blockers, field)
+  some(:outflanked(mixture)) = answer else return panes(field)
+  panes_among(mixture.members(), field)
 }
 
 // Someone who is never first, or level for first, has no glass, whoever has been asked about.
+// Nor has anyone who is beaten on all three qualities.
 pub proof fn only_winners_have_glass(asked: Size, field: [Marks]) {
   require asked < field.size <= contest.max_contestants
-  claim every pane in window(verdict.judge(field[asked], field).blockers(), field) {
-    every who in pane.owners { has_territory(field[who], field) }
+  claim every pane in window(verdict.judge(field[asked], field), field) {
+    every who in pane.owners {
+      has_territory(field[who], field)
+        and every rival in field { not outclasses(rival, field[who]) }
+    }
   }
 }
 

@@ -17,10 +17,14 @@ test "a pane's shards fill it, and each owner has some" (field: [Marks; 5]) {
 test "the glass at a balance belongs to whoever on show is best there, once each" (
   field: [Marks; 6],
 ) {
-  blockers = verdict.judge(field[0], field).blockers()
-  for chosen in [List<Size>(), blockers] {
-    on_show: List<Size> = if chosen.is_empty() { [0, 1, 2, 3, 4, 5] } else { chosen }
-    shown = window(chosen, field)
+  for answer in [none, some(verdict.judge(field[0], field))] {
+    on_show: List<Size> = if answer is some(:outflanked(mixture)) {
+      mixture.members()
+    } else {
+      [0, 1, 2, 3, 4, 5]
+    }
+
+    shown = window(answer, field)
     for at in balance.all_with_total(12) {
       best = on_show.map(who => ranking.points(field[who], at)).max()
       here = shown.filter(pane => covers(pane.shape, triangle.position(at)))
@@ -32,15 +36,15 @@ test "the glass at a balance belongs to whoever on show is best there, once each
 
 test "a rival who is in the way has no glass if they're outclassed themselves" {
   field: List<Marks> = [[1, 1, 1], [5, 5, 5], [0, 0, 10], [6, 6, 6], [9, 2, 2]]
-  blockers = verdict.judge(field[0], field).blockers()
-  expect blockers == [1, 3, 4]
-  expect window(blockers, field).map(pane => pane.owners) == [[3], [4]]
+  answer = verdict.judge(field[0], field)
+  expect answer.blockers() == [1, 3, 4]
+  expect window(answer, field).map(pane => pane.owners) == [[2], [3], [4]]
 }
 
-test "a rival who outclasses someone has glass in that verdict, even if they have no territory" {
+test "a rival who outclasses someone has no glass in that verdict, if they have no territory" {
   field: List<Marks> = [[9, 3, 2], [0, 5, 10], [6, 10, 0], [5, 7, 2], [4, 6, 1]]
-  expect window([], field).map(pane => pane.owners) == [[0], [1], [2]]
-  expect window(verdict.judge(field[4], field).blockers(), field).map(pane => pane.owners) == [[3]]
+  expect window(none, field).map(pane => pane.owners) == [[0], [1], [2]]
+  expect window(verdict.judge(field[4], field), field) == window(none, field)
 }
 
 test "only a pane that's hidden has a pin" {

@@ -23,15 +23,6 @@ pub fn Verdict.blockers(self) -> List<Size> {
   }
 }
 
-// Whoever outclasses a member of the group is in it too.
-pub spec fn has_its_betters(group: [Size], field: [Marks]) -> Bool {
-  every who in group {
-    who < field.size and every other in 0..field.size {
-      if outclasses(field[other], field[who]) { group.has(other) }
-    }
-  }
-}
-
 // Whether these marks are first, and level only with those who are level wherever they're first.
 spec fn has_no_needless_tie(at: Balance, marks: Marks, field: [Marks]) -> Bool {
   is_first(marks, field, at) and every rival in field {
@@ -94,10 +85,6 @@ pub fn judge(marks: Marks, field: [Marks]) -> Verdict {
   // The blend that's described does win on all three qualities.
   claim if result is :outflanked(mixture) { mixture.beats(marks, field) }
 
-  // This lets the glass be divided among those who are named, with none for anyone who is
-  // outclassed.
-  claim has_its_betters(result.blockers(), field)
-
   // Whoever is said to outclass the contestant is ahead at every balance.
   claim if result is :outclassed(rivals) {
     every who in rivals {
@@ -119,12 +106,6 @@ pub fn judge(marks: Marks, field: [Marks]) -> Verdict {
     any who in mixture.members() { points(field[who], at) > points(marks, at) }
   } by {
     blend.a_member_is_ahead(mixture, marks, field, at)
-  }
-
-  prove every who in mixture.members() {
-    every other in 0..field.size { not outclasses(field[other], field[who]) }
-  } by {
-    territory.the_outclassed_have_none(field[who], field[other], field)
   }
 
   :outflanked(mixture)

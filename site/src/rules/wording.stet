@@ -66,12 +66,14 @@ fn outflanking(show: Contest, who: Size, mixture: Blend) -> Text {
 }
 
 // Says which of the blockers is furthest ahead at the balance that the visitor is trying.
-pub fn obstacle(show: Contest, who: Size, blockers: [Size], at: Balance) -> Text {
+pub fn obstacle(show: Contest, who: Size, answer: Verdict, at: Balance) -> Text {
+  blockers = answer.blockers()
   standings = ranking.standings(show.field(), at).filter(standing => blockers.has(standing.who))
   best = holders(standings[0].place, standings)
   are = if best.size == 1 { "is" } else { "are" }
   margin = lead(standings[0], ranking.standing_of(who, show.field(), at))
-  "The glass now shows who is in the way. Here, {show.names(best)} {are} {margin} ahead."
+  here = "Here, {show.names(best)} {are} {margin} ahead."
+  if answer is :outflanked(_) { "The glass now shows who is in the way. {here}" } else { here }
 }
 
 pub fn remedy(show: Contest, who: Size) -> Text {

@@ -26,8 +26,9 @@ test "a line can't break in the middle of a score" {
 
 test "a blend of two names only its members" {
   show = show_of([[4, 4, 4], [0, 0, 10], [9, 1, 5], [1, 8, 5]])
-  expect notice(show, 0, verdict.judge([4, 4, 4], show.field())).body
+  answer = verdict.judge([4, 4, 4], show.field())
+  expect notice(show, 0, answer).body
     == "A blend of 1 part C and 1 part D would win on X (5 to 4), Y (4.5 to 4) and Z (5 to 4), so one of them is always ahead."
-  expect obstacle(show, 0, [2, 3], Balance { parts: [0, 0, 1] })
+  expect obstacle(show, 0, answer, Balance { parts: [0, 0, 1] })
     .ends_with("Here, C and D are 1 ahead.")
 }

@@ -21,12 +21,11 @@ pub view Placard() {
 
 view Answer(finding: Finding) {
   live notice = wording.notice(finding.about, finding.who, finding.verdict)
-  live blockers = finding.verdict.blockers()
 
   <h3>{@notice.heading}</h3>
   <p>{@notice.body}</p>
-  if not @blockers.is_empty() {
-    <p>{wording.obstacle(finding.about, finding.who, @blockers, viewing.weights)}</p>
+  if finding.verdict is not :flattered(_) {
+    <p>{wording.obstacle(finding.about, finding.who, finding.verdict, viewing.weights)}</p>
     <p class="aside">{wording.remedy(finding.about, finding.who)}</p>
   }
 }

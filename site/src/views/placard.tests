@@ -85,7 +85,7 @@ test "someone who is outclassed is shown the rivals who beat them, and the balan
   expect placard(tab) == [
     "No flattery can help Lord Dreary",
     "Lady Quill and Dame Prudence each have higher marks for all three qualities.",
-    "The glass now shows who is in the way. Here, Dame Prudence is 3 ahead.",
+    "Here, Dame Prudence is 3 ahead.",
     "To have a chance, Lord Dreary would need 10 for Wit, 10 for Looks or 9 for Fortune.",
   ]
   expect tab.texts(css(".blocker .name")) == ["Lady Quill", "Dame Prudence"]
@@ -152,7 +152,7 @@ test "asking about someone who can't be helped stops a glide" {
 
 test "going to edit the contest brings back the whole window" {
   tab = open_tab("/")
-  tab.click(sitter("Lord Dreary"))
+  tab.click(sitter("Sir Middling"))
   tab.click("Edit")
   expect tab.count(css(".pane")) == 7
 }

@@ -18,7 +18,7 @@ fn path_of(shape: Polygon) -> Text {
 fn color_of(who: Size) -> Literal { library.current.contestants[who].glass.color }
 
 pub view StainedGlass() {
-  live panes = glazing.window(viewing.blockers, library.field)
+  live panes = glazing.window(viewing.finding?.verdict, library.field)
   live shown = @panes.map(pane => library.field[pane.owners[0]])
   var dragging_pointer: Int? = none
 

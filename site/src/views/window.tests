@@ -190,7 +190,7 @@ fn crowded_field(seed: Int) -> List<Marks> {
       if marks.sum() is 15 | 16 and not field.has(marks) { field.push(marks) }
     }
 
-    small = glazing.window([], field).map(pane => pane.shape).filter(it => it.clearance() < 6.0)
+    small = glazing.window(none, field).map(pane => pane.shape).filter(it => it.clearance() < 6.0)
     for i, shape in small {
       if small[..i].any(it => it.center().distance_to(shape.center()) < 9.0) { return field }
     }

@@ -57,8 +57,3 @@ proof fn no_corner_is_missed(
     prove found.has(corner)
   }
 }
-
-pub proof fn the_outclassed_have_none(marks: Marks, rival: Marks, field: [Marks]) {
-  require field.has(rival), ranking.outclasses(rival, marks)
-  claim not has_territory(marks, field)
-}
