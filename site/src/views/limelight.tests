@@ -1,5 +1,6 @@
 import test_tabs { BoundingBox, BrowserTab, css, open_tab, wait }
-import ../helpers { placard, sitter }
+import ../helpers { letter, open_named, placard, sitter }
+import ../rules/samples
 
 with test_tabs
 
@@ -34,5 +35,59 @@ test "on a phone, a verdict covers neither Lord Dreary nor whoever takes the foc
     tab.press("shift+tab")
     expect tab.is_focused(sitter(name))
     expect_clear(tab, phone, name)
+  }
+}
+
+const screens = [
+  Screen { width: 320, height: 480 },
+  Screen { width: 390, height: 700 },
+  Screen { width: 844, height: 390 },
+  Screen { width: 1280, height: 720 },
+]
+
+// The tallest wall and the longest verdicts: twelve long names, one of them beaten by all the rest.
+fn open_full_contest() -> BrowserTab {
+  field = samples.suitors.field() + [[9, 6, 1], [1, 1, 1], [0, 0, 0]]
+  open_named(
+    List.filled_by(field.size, who => ("{letter(who)} the Willing to Do the Dishes", field[who]))
+  )
+}
+
+// A portrait may be taller than the room that a verdict leaves, and then its top is off the screen.
+fn expect_focus_clear(tab: BrowserTab, screen: Screen) {
+  verdict = tab.bounding_box(css(".verdict"))
+  expect screen.shows(verdict) and screen.shows(tab.bounding_box(css(".verdict h3")))
+  expect screen.shows(tab.bounding_box(css(":focus .plate, .entrant:focus")))
+  parts = tab.bounding_boxes(css(":focus, :focus .frame, :focus .thumbnail"))
+  expect parts.size == 2 and parts.all(part => not part.overlaps(verdict))
+  if parts.sum(part => part.height) + verdict.height + 40.0 < F64(screen.height) {
+    expect parts.all(part => screen.shows(part))
+  }
+}
+
+test "whoever is clicked or takes the focus stays clear of the verdict, on any screen" {
+  set_time_limit(120s)
+  screen = screens[each(0..screens.size)]
+  tab = if each(true, false) { open_tab("/") } else { open_full_contest() }
+  tab.resize(screen.width, screen.height)
+  tab.set_frame_rate(10)
+  buttons = tab.texts(css(".name")).map(name => css("[aria-label^='Flatter {name}']"))
+  tab.click(each("Portraits", "Scores"))
+  for who, button in buttons {
+    tab.click("Weigh them evenly")
+    tab.click(button)
+    expect_focus_clear(tab, screen)
+
+    // Every other time, the focus goes to someone whom the glide may be about to move down.
+    if who % 2 == 1 { tab.focus(buttons[(who + 2) % buttons.size]) }
+    for _ in 0..3 {
+      wait(400ms)
+      expect_focus_clear(tab, screen)
+    }
+  }
+
+  for button in buttons {
+    tab.focus(button)
+    expect_focus_clear(tab, screen)
   }
 }
