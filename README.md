@@ -28,7 +28,7 @@ A balance is a ratio of whole numbers, and a score is the weighted average of th
 | The offered balance really puts its contestant first, or level for first. | No rival scores more at an offered balance. One is level there only if they're level wherever the contestant is first. The offer is in whole percentages if any of those is as good. | That it's the one nearest the middle of the territory, and that the glide lands on it. |
 | Someone who is never first or level for first never has glass. That includes anyone who is beaten on all three qualities. | They own no pane, whether no verdict is open or the verdict on any contestant is. | That the page draws just those panes, in their owners' colors. |
 | Whoever is first somewhere has territory. | Just those who are first or level at some balance own a pane, which is made from the corners of their territory. They're first or level at each corner, and between any two balances where they are, and no such balance is outside the corners. A verdict about a blend has such a window among the rivals that it names, and any other leaves the window as it is. | Placing and joining the corners on the screen, which uses floating point. That each pane can be seen, that nobody has two, that each owner of a shared pane has some of its shards, and a territory's size. |
-| A click always gets a verdict. | For up to 12 contestants, the search ends without an error. It offers a balance to just those who are first or level somewhere. | Putting the verdict into words, and showing it for the portrait that was clicked. |
+| A click always gets a verdict. | For up to 12 contestants, the search ends without an error. It offers a balance to just those who are first or level somewhere. | Putting the verdict into words, and showing it for the portrait that was clicked, without covering it. |
 | The right rivals are named. | If no balance is offered, then at every balance one of the rivals who are named is ahead. If any are better on all three qualities, just those are named. Otherwise each has territory, their blend wins on all three, and no smaller group of rivals with territory would do. | That the blend's recipe is a simple one, and who is said to be ahead at the present balance. |
 | The mark that it would take to have a chance is right. | Changing that one mark gives the contestant territory if it's made at least that high, and not otherwise. | The sentence that gives it. |
 
@@ -43,6 +43,7 @@ It's also proved that adding a contest to the saved ones changes none of the oth
 - Drags and sliders move in whole percentages. An offer has no tie that could be avoided. It's in whole percentages too, if any of those has no such tie, and is then the one of them nearest the middle of the territory. So a win outright in awkward fractions is preferred to a tie in whole percentages.
 - If any rivals beat someone on all three qualities, they're all named. Otherwise the page names two or three rivals who shut them out together. Each of those has territory, and no smaller group of rivals with territory would do. Another group of the same size might, and so might a smaller one that has someone with no territory in it.
 - While a verdict about a blend is open, the glass is divided among just the rivals that it names. Those who beat someone on all three qualities are named on the wall and the placard alone, since they may have no territory themselves.
+- A verdict sticks to the foot of the screen, and takes at most half of it. While one is open, the page scrolls as little as it can to keep it off the portrait and plate that were just clicked or took the focus, on the wall or in Scores. It follows that portrait through a glide, unless the visitor scrolls. If both can't fit, the top of the portrait goes off the screen.
 - The size of a territory is the one figure that's rounded. A very thin one is drawn wider than it is, so that it can be seen. If that would hide a small neighbor, the neighbor gets a pin: a bead in its color, with a line back to it.
 - Contests are saved in the browser, and all of its tabs show the same one. A link holds its whole contest, so nothing is sent to a server. A change is refused, with a message, if another tab has just changed or deleted its contest. A browser has no lock on its storage, so if two tabs save within a few milliseconds, one change may be lost.
 - Contests outlast a crash of the browser, and come back a moment after the page next opens. If that's by a link, they may take the place of the link's contest, and the link then has to be opened again. The balance isn't saved.

@@ -34,7 +34,8 @@
 main { display: grid; grid-template-columns: minmax(0, 5fr) minmax(0, 7fr); gap: 32px; align-items: start; margin-top: 14px }
 
 .exhibit > header { display: flex; flex-wrap: wrap; align-items: end; justify-content: space-between; gap: 4px 16px; margin-bottom: 8px }
-.exhibit [role="tabpanel"] { margin: 0; padding: 0 }
+/* Portraits and rows change places, so the browser mustn't scroll to hold one of them still. */
+.exhibit [role="tabpanel"] { margin: 0; padding: 0; overflow-anchor: none }
 .exhibit h2 { margin: 0; font-size: 1.4rem; font-weight: 500; overflow-wrap: anywhere }
 
 .weighing { position: sticky; top: 12px }

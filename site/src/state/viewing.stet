@@ -23,6 +23,7 @@ var latest: Finding? = none
 // A verdict is shown only with the very contest that it was reached for.
 pub live finding: Finding? = if @latest?.about == library.current { @latest } else { none }
 pub live blockers = @finding?.verdict.blockers() else []
+pub live is_gliding = glide.running
 
 pub fn move_to(target: Balance) {
   glide.stop()

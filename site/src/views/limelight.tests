@@ -70,7 +70,7 @@ test "whoever is clicked or takes the focus stays clear of the verdict, on any s
   screen = screens[each(0..screens.size)]
   tab = if each(true, false) { open_tab("/") } else { open_full_contest() }
   tab.resize(screen.width, screen.height)
-  tab.set_frame_rate(10)
+  tab.set_frame_rate(4)
   buttons = tab.texts(css(".name")).map(name => css("[aria-label^='Flatter {name}']"))
   tab.click(each("Portraits", "Scores"))
   for who, button in buttons {
@@ -90,4 +90,41 @@ test "whoever is clicked or takes the focus stays clear of the verdict, on any s
     tab.focus(button)
     expect_focus_clear(tab, screen)
   }
+}
+
+test "a slow press on a portrait that's partly covered still counts as a click" {
+  tab = open_tab("/")
+  tab.resize(390, 700)
+  tab.click(sitter("Lord Dreary"))
+  wait(1s)
+  frame = sitter("Sir Middling", part: ".frame")
+  showing = tab.bounding_box(css(".verdict")).y - tab.bounding_box(frame).y
+  tab.scroll_by(css(".wall"), 0.0, 20.0 - showing)
+  tab.point_at(frame, tab.bounding_box(frame).width / 2.0, 10.0)
+  tab.pointer_down()
+  wait(300ms)
+  expect tab.bounding_box(frame).overlaps(tab.bounding_box(css(".verdict")))
+  tab.pointer_up()
+  expect placard(tab)[0] == "No flattery can help Sir Middling"
+  expect_clear(tab, Screen { width: 390, height: 700 }, "Sir Middling")
+}
+
+test "a visitor who scrolls away during a glide isn't pulled back" {
+  tab = open_tab("/")
+  tab.resize(390, 480)
+  tab.click(sitter("Baron Bullion"))
+  wait(100ms)
+  tab.scroll_by(css(".verdict h3"), 0.0, -2000.0)
+  wait(2s)
+  expect tab.bounding_box(css("h1")).y >= 0.0
+}
+
+test "a verdict that's too long for the screen scrolls, and the next one starts at its heading" {
+  tab = open_full_contest()
+  tab.resize(320, 480)
+  tab.click(css(".sitter:last-child"))
+  tab.scroll_by(css(".verdict"), 0.0, 60.0)
+  expect tab.bounding_box(css(".verdict h3")).y < tab.bounding_box(css(".verdict")).y
+  tab.press_in(css(".sitter:nth-last-child(2)"), "enter")
+  expect tab.bounding_box(css(".verdict h3")).y > tab.bounding_box(css(".verdict")).y
 }

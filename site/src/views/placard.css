@@ -11,10 +11,12 @@
   overflow-wrap: anywhere;
 }
 
-/* A verdict stays in view, however tall the wall is. */
+/* A verdict stays in view, however tall the wall is, and leaves room above it for a portrait. */
 .verdict {
   position: sticky;
   bottom: 8px;
+  max-height: 50dvh;
+  overflow-y: auto;
   border: 4px double #96681f;
   background: var(--cream);
   box-shadow: 0 4px 24px #000a;

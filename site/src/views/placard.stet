@@ -5,7 +5,13 @@ import ../state/library
 import ../state/viewing { Finding }
 
 pub view Placard() {
-  <div class="placard" class.verdict={viewing.finding is not none} role="status" tabindex="-1">
+  <div
+    id="placard"
+    class="placard"
+    class.verdict={viewing.finding is not none}
+    role="status"
+    tabindex="-1"
+  >
     if viewing.finding is some(finding) {
       <Answer finding={finding}/>
       <button class="ghost icon small" aria-label="Close the verdict" on.click={viewing.dismiss()}>

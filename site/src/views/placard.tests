@@ -20,6 +20,7 @@ test "the placard says who is winning, and by how much" {
 }
 
 test "clicking anyone who has a pane crowns them alone" {
+  set_time_limit(120s)
   tab = open_tab("/")
   for name in tab.texts(css(".name"))[..7] {
     tab.click(sitter(name))

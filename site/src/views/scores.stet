@@ -4,6 +4,7 @@ import ../portraits/portrait { Portrait }
 import ../rules/ledger { Entry }
 import ../state/library
 import ../state/viewing
+import ./limelight
 
 pub view Scores() {
   live columns = [
@@ -35,9 +36,11 @@ view Entrant(entry: Entry) {
   sitter = library.current.contestants.get(entry.who) else return
 
   <button
+    id={limelight.button_id(entry.who)}
     class="plain entrant"
     aria-label="Flatter {entry.name}"
-    on.click={viewing.flatter(entry.who)}
+    on.click={limelight.flatter(entry.who)}
+    on.focus={limelight.follow(entry.who)}
   >
     <span class="thumbnail"><Portrait subject={library.current.subject} sitter={sitter}/></span>
     {entry.name}

@@ -5,6 +5,7 @@ import ../rules/hanging { Spot }
 import ../rules/ranking { Standing }
 import ../state/library
 import ../state/viewing
+import ./limelight
 
 // Every frame is laid out at this width and then scaled, which is much cheaper to animate.
 const frame_width = 20.0
@@ -45,6 +46,7 @@ view Framed(sitter: Contestant, spot: Spot) {
   standing = spot.standing
 
   <button
+    id={limelight.button_id(standing.who)}
     class="plain sitter"
     class.chosen={viewing.finding?.who == standing.who}
     class.blocker={viewing.blockers.has(standing.who)}
@@ -53,7 +55,8 @@ view Framed(sitter: Contestant, spot: Spot) {
     style.transform="translate({spot.x}cqw, {spot.base}cqw)"
     style.width="{spot.width}cqw"
     aria-label="Flatter {sitter.label()}, {standing.label()} with {standing.score.exact()}"
-    on.click={viewing.flatter(standing.who)}
+    on.click={limelight.flatter(standing.who)}
+    on.focus={limelight.follow(standing.who)}
   >
     <span
       class="frame cut-{Int(sitter.glass) % 3}"
