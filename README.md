@@ -34,7 +34,7 @@ A balance is a ratio of whole numbers, and a score is the weighted average of th
 
 The proofs are of the plain functions in rules/, and stop there. That the page hands them the open contest and the present balance is only tested. Two limits are checked at run time, and are proved of any contest and of any verdict on it: that there are at most 12 contestants to judge, and that the rivals in a verdict's window are among them.
 
-It's also proved that adding a contest to the saved ones changes none of the others, that removing one loses no other, and that an edit, Undo or Redo replaces no contest but the one that it was made to, even if another tab has opened a different one. An edit changes no contestant but its own, and no name, mark or contestant's picture but the one that it's about. That it does make its own change is only tested. That a contest has from 1 to 12 contestants, each with a color of their own, is checked at run time, whenever one is edited, loaded or opened from a link. The rest of editing, undo, saving and links is only tested.
+It's also proved that adding a contest to the saved ones changes none of the others, that removing one loses no other, and that an edit, Undo or Redo replaces no contest but the one that it was made to, even if another tab has opened a different one. An edit changes no contestant but its own, and no name, mark or contestant's picture but the one that it's about. That it does make its own change is only tested. That a contest has from 1 to 12 contestants, each with a color of their own, is checked at run time, whenever one is edited, loaded or opened from a link. The rest of editing, undo, saving and links is only tested, and so is that a glide or a verdict ends with its contest.
 
 ## What the brief left open
 
@@ -44,6 +44,7 @@ It's also proved that adding a contest to the saved ones changes none of the oth
 - If any rivals beat someone on all three qualities, they're all named. Otherwise the page names two or three rivals who shut them out together. Each of those has territory, and no smaller group of rivals with territory would do. Another group of the same size might, and so might a smaller one that has someone with no territory in it.
 - While a verdict about a blend is open, the glass is divided among just the rivals that it names. Those who beat someone on all three qualities are named on the wall and the placard alone, since they may have no territory themselves.
 - A verdict sticks to the foot of the screen, and takes at most half of it. While one is open, the page scrolls as little as it can to keep it off the portrait and plate that were just clicked or took the focus, on the wall or in Scores. It follows that portrait through a glide, unless the visitor scrolls. If both can't fit, the top of the portrait goes off the screen.
+- When another contest is opened, by any means, a glide stops where it is and the verdict closes for good. Another tab's edit to the open contest does the same. A link sets its own balance.
 - The size of a territory is the one figure that's rounded. A very thin one is drawn wider than it is, so that it can be seen. If that would hide a small neighbor, the neighbor gets a pin: a bead in its color, with a line back to it.
 - Contests are saved in the browser, and all of its tabs show the same one. A link holds its whole contest, so nothing is sent to a server. A change is refused, with a message, if another tab has just changed or deleted its contest. A browser has no lock on its storage, so if two tabs save within a few milliseconds, one change may be lost.
 - Contests outlast a crash of the browser, and come back a moment after the page next opens. If that's by a link, they may take the place of the link's contest, and the link then has to be opened again. The balance isn't saved.

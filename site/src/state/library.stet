@@ -11,12 +11,17 @@ import ../rules/shelf
 var history = undo.History<Contest>.new()
 var last_edit: Edit? = none
 
+// Counts the times that a contest has been opened. Another tab's save is one of them, since nothing
+// tells a contest that it has edited from a different one.
+pub var openings = 0
+
 // Earlier versions of the page saved here, and a visitor who had one starts from that.
-live earlier_store = storage.slot("contests", shelf.first_visit)
+live earlier_store =
+  storage.slot("contests", shelf.first_visit, on.outside_change: hear_earlier_version())
 
 // This is the area that outlasts a crash of the browser.
 live store =
-  storage.slot("contests", @earlier_store.value, area: :unsent, on.outside_change: forget_history())
+  storage.slot("contests", @earlier_store.value, area: :unsent, on.outside_change: open_afresh())
 
 pub live contests = @store.value.contests
 pub live open = @store.value.open
@@ -25,23 +30,28 @@ pub live field = @current.field()
 pub live can_undo = @history.can_undo()
 pub live can_redo = @history.can_redo()
 
-fn forget_history() {
+fn open_afresh() {
+  @openings += 1
   @history.clear()
   end_step()
 }
 
+fn hear_earlier_version() {
+  if @store.found is none { open_afresh() }
+}
+
 pub fn choose(position: Size) {
-  if position != @open { forget_history() }
+  if position != @open { open_afresh() }
   @store.change(it => it.choose(position))
 }
 
 pub fn admit(arrival: Contest) {
-  forget_history()
+  open_afresh()
   @store.change(it => it.admit(arrival))
 }
 
 pub fn discard(unwanted: Contest) {
-  forget_history()
+  open_afresh()
   @store.change(it => it.discard(unwanted))
 }
 

@@ -46,6 +46,14 @@ pub fn flatter(who: Size) {
 
 pub fn dismiss() { @latest = none }
 
+// A glide and a verdict last no longer than their contest is open.
+task end_with_contest {
+  restart on library.openings
+
+  glide.stop()
+  dismiss()
+}
+
 // A glide passes through whole percentages, and lands exactly on its target.
 action glide(target: Balance) {
   restart if running
