@@ -1,5 +1,5 @@
 import json
-import test_tabs { BrowserTab, open_blank_tab, open_tab }
+import test_tabs { BrowserTab, open_blank_tab, open_tab, wait }
 import ../helpers { title }
 import ../rules/balance
 import ../rules/contest { Contest }
@@ -83,4 +83,29 @@ test "a link that's the first thing opened since that version loses none of them
   tab.store(:local, "contests", json.encode(earlier))
   tab.visit("/#{Invitation { show: editing.blank, at: balance.even }.packed()}")
   expect saved(tab).contests == earlier.contests + [editing.blank]
+}
+
+const set_aside = "Your saved contests couldn't be read, so they've been set aside."
+
+test "saved contests that can't be read are set aside, with a message that stays until it's dismissed" {
+  tab = open_tab("/")
+  expect not tab.is_visible(set_aside)
+  tab.click("Edit")
+  tab.type("Title", "Mine")
+  tab.reload()
+  expect title(tab) == "Mine" and not tab.is_visible(set_aside)
+
+  damaged = json.encode(saved(tab)).replace("[10,4,3]", "[11,4,3]")
+  tab.store(:unsent, "contests", damaged, is_heard: false)
+  tab.reload()
+  expect title(tab) == "The Royal Suitors" and tab.is_visible(set_aside)
+  wait(1m)
+  tab.click("Edit")
+  tab.type("Title", "Another")
+  expect tab.is_visible(set_aside) and tab.stored(:unsent, "contests.unread") == damaged
+  tab.click("Dismiss")
+  wait(1s)
+  expect not tab.is_visible(set_aside)
+  tab.reload()
+  expect title(tab) == "Another" and not tab.is_visible(set_aside)
 }
