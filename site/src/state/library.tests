@@ -1,6 +1,6 @@
 import json
 import test_tabs { BrowserTab, open_blank_tab, open_tab, wait }
-import ../helpers { title }
+import ../helpers { from_menu, title }
 import ../rules/balance
 import ../rules/contest { Contest }
 import ../rules/editing
@@ -108,4 +108,46 @@ test "saved contests that can't be read are set aside, with a message that stays
   expect not tab.is_visible(set_aside)
   tab.reload()
   expect title(tab) == "Another" and not tab.is_visible(set_aside)
+}
+
+type Save = missing | sound | garbled | out_of_range
+
+fn Save.text(self) -> Text? {
+  match self {
+    :missing => none
+    :sound => json.encode(shelf.first_visit)
+    :garbled => "not JSON"
+    :out_of_range => `{"contests":[],"open":0}`
+  }
+}
+
+fn times_told(tab: BrowserTab) -> Int { tab.screen().split_text(set_aside).list().size - 1 }
+
+fn is_kept(tab: BrowserTab, text: Text?) -> Bool {
+  text is none or [tab.stored(:unsent, "contests.unread"), tab.stored(:local, "contests")].has(text)
+}
+
+test "the message shows just if the newest save can't be read, whichever version made it" {
+  (newer, earlier) = (Save.all[each(0..4)], Save.all[each(0..4)])
+  last_visit = open_tab("/")
+  last_visit.store(:unsent, "contests", newer.text(), is_heard: false)
+  last_visit.store(:local, "contests", earlier.text(), is_heard: false)
+  last_visit.close()
+  tab = open_tab(each("/", "/#{Invitation { show: editing.blank, at: balance.even }.packed()}"))
+  from_menu(tab, "Best in Show")
+
+  newest = if newer == :missing { earlier } else { newer }
+  is_lost = newest is :garbled | :out_of_range
+  expect times_told(tab) == if is_lost { 1 } else { 0 }
+  if is_lost { expect is_kept(tab, newest.text()) }
+}
+
+test "the message shows too if the save is spoiled while the page is open" {
+  tab = open_tab("/")
+  tab.click("Edit")
+  tab.type("Title", "Mine")
+  tab.store(:unsent, "contests", Save.garbled.text(), is_heard: each(true, false))
+  if each(true, false) { from_menu(tab, "Best in Show") } else { tab.click("Remove Lady Quill") }
+  from_menu(tab, "The Finest Town")
+  expect times_told(tab) == 1 and is_kept(tab, Save.garbled.text())
 }
