@@ -48,6 +48,7 @@ It's also proved that adding a contest to the saved ones changes none of the oth
 - The size of a territory is the one figure that's rounded. A very thin one is drawn wider than it is, so that it can be seen. If that would hide a small neighbor, the neighbor gets a pin: a bead in its color, with a line back to it.
 - Contests are saved in the browser, and all of its tabs show the same one. A link holds its whole contest, so nothing is sent to a server. A change is refused, with a message, if another tab has just changed or deleted its contest. A browser has no lock on its storage, so if two tabs save within a few milliseconds, one change may be lost.
 - Contests outlast a crash of the browser, and come back a moment after the page next opens. If that's by a link, they may take the place of the link's contest, and the link then has to be opened again. The balance isn't saved.
+- If the saved contests can't be read, a message says so until it's dismissed, and the page opens with the samples, or with what an earlier version of it saved. The text is set aside in the browser at the next save, and until then each reload shows the message. Nothing offers it back. A page that's already open keeps the contests that it has.
 - Undo takes back one visit to a field or a slider at a time. It goes back only as far as the opening of the contest, or another tab's last change.
 
 ## The code

@@ -30,6 +30,17 @@ pub live field = @current.field()
 pub live can_undo = @history.can_undo()
 pub live can_redo = @history.can_redo()
 
+// The slot sets the text aside at its next save. An earlier version's text stays where it is.
+task report_unreadable {
+  run while @store.is_unreadable or (@store.found is none and @earlier_store.is_unreadable)
+
+  toasts.show(
+    "Your saved contests couldn't be read, so they've been set aside.",
+    kind: :warning,
+    duration: 0s,
+  )
+}
+
 fn open_afresh() {
   @openings += 1
   @history.clear()

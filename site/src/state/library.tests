@@ -142,12 +142,14 @@ test "the message shows just if the newest save can't be read, whichever version
   if is_lost { expect is_kept(tab, newest.text()) }
 }
 
-test "the message shows too if the save is spoiled while the page is open" {
+test "an open page keeps its contests if the save is spoiled, and shows the message if it hears of that" {
   tab = open_tab("/")
   tab.click("Edit")
   tab.type("Title", "Mine")
-  tab.store(:unsent, "contests", Save.garbled.text(), is_heard: each(true, false))
+  is_heard = each(true, false)
+  tab.store(:unsent, "contests", Save.garbled.text(), is_heard: is_heard)
   if each(true, false) { from_menu(tab, "Best in Show") } else { tab.click("Remove Lady Quill") }
   from_menu(tab, "The Finest Town")
-  expect times_told(tab) == 1 and is_kept(tab, Save.garbled.text())
+  expect times_told(tab) == if is_heard { 1 } else { 0 }
+  expect saved(tab).contests[0].title == "Mine" and is_kept(tab, Save.garbled.text())
 }
