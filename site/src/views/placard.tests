@@ -137,6 +137,35 @@ test "the glass shows only the blockers while the visitor tries other balances" 
   expect tab.count(css(".pane")) == 7 and tab.count(css(".blocker")) == 0
 }
 
+test "the placard explains a thread and a bead" {
+  tab = open_named([
+    ("Edinburgh", [9, 7, 5]),
+    ("London", [8, 9, 4]),
+    ("Glasgow", [6, 8, 8]),
+    ("Bristol", [7, 7, 7]),
+    ("Bath", [9, 6, 5]),
+    ("Manchester", [5, 9, 7]),
+    ("York", [8, 8, 6]),
+  ])
+  tab.set_frame_rate(4)
+  for (name, offer, glass) in [("Bath", "75% 0% 25%", "thread"), ("Bristol", "50% 0% 50%", "bead")] {
+    tab.click(sitter(name))
+    wait(2s)
+    expect weights(tab).join(" ") == offer
+    expect placard(tab)[2..]
+      == ["A tie is the best that {name} can do. That's why their glass is only a {glass}."]
+  }
+
+  tab.click(sitter("York"))
+  expect placard(tab)[0] == "York is plainly the best" and placard(tab).size == 2
+}
+
+test "a twin can only tie, and has a pane all the same" {
+  tab = open_named([("Ada", [8, 4, 4]), ("Ben", [8, 4, 4]), ("Cleo", [4, 8, 4])])
+  tab.click(sitter("Ada"))
+  expect placard(tab)[2..] == ["A tie is the best that Ada can do."]
+}
+
 test "the placard counts those who can't be helped" {
   expect placard(open_tab("/"))[2] == "No flattery can help 2 of these 9. Can you tell which?"
 }
