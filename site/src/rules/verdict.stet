@@ -111,6 +111,15 @@ pub fn judge(marks: Marks, field: [Marks]) -> Verdict {
   :outflanked(mixture)
 }
 
+// If the offered balance is a tie, then there's no balance at which the contestant is first alone.
+pub proof fn an_offered_tie_is_the_best(who: Size, field: [Marks], other: Balance) {
+  require who < field.size <= max_contestants
+  spec elsewhere = ranking.standing_of(who, field, other)
+  claim if judge(field[who], field) is :flattered(at) and ranking.standing_of(who, field, at).is_tied {
+    elsewhere.place > 1 or elsewhere.is_tied
+  }
+}
+
 // The rivals who have a higher mark for all three qualities.
 fn betters(marks: Marks, field: [Marks]) -> List<Size> {
   claim result == range_list(0, field.size).filter(who => outclasses(field[who], marks))

@@ -148,7 +148,9 @@ test "the placard explains a thread and a bead" {
     ("York", [8, 8, 6]),
   ])
   tab.set_frame_rate(4)
-  for (name, offer, glass) in [("Bath", "75% 0% 25%", "thread"), ("Bristol", "50% 0% 50%", "bead")] {
+  for (name, offer, glass) in [
+    ("Bath", "75% 0% 25%", "thread"), ("Bristol", "50% 0% 50%", "bead"),
+  ] {
     tab.click(sitter(name))
     wait(2s)
     expect weights(tab).join(" ") == offer
@@ -204,9 +206,25 @@ const awkward_fields: List<List<Marks>> = [
   [[3, 3, 2], [9, 0, 0], [3, 3, 3], [0, 9, 0], [0, 0, 9]],  // A bead in the middle.
   [[1, 1, 1], [5, 5, 5], [0, 0, 10], [6, 6, 6], [9, 2, 2]],  // A blocker who is outclassed.
   [[5, 7, 4], [4, 2, 8], [5, 9, 3], [7, 0, 4], [4, 4, 5]],  // A sliver, with no whole percentages.
+  [[5, 5, 5], [8, 2, 5], [2, 8, 5], [5, 5, 5], [0, 0, 9]],  // Twins who share a thread.
   [[9, 3, 2], [0, 5, 10], [6, 10, 0], [5, 7, 2], [3, 6, 5]],  // A blend of three.
   [[9, 3, 2], [0, 5, 10], [6, 10, 0], [5, 7, 2], [4, 6, 1]],  // A blocker who is outflanked.
 ]
+
+// What the placard should add, going by the crowns and by the corners of the pane that's drawn.
+fn explanation(tab: BrowserTab, name: Str) -> List<Text> {
+  if crowned(tab) == [name] { return [] }
+
+  outline = tab.attribute(css(".pane[data-owners*='{name}'] > path:last-of-type"), "d")
+    else panic("{name} has no pane")
+  glass = match outline.split(' ').list().size {
+    1 => " That's why their glass is only a bead."
+    2 => " That's why their glass is only a thread."
+    else => ""
+  }
+
+  ["A tie is the best that {name} can do.{glass}"]
+}
 
 // The verdicts themselves are proved, so this is about what the page does with them.
 test "in an awkward contest, a click shows the verdict on whoever was clicked" {
@@ -225,6 +243,7 @@ test "in an awkward contest, a click shows the verdict on whoever was clicked" {
       offered = [0, 1, 2].map(quality => "{at.weight(quality).exact()}%".replace("\u{a0}", " "))
       expect weights(tab) == offered
       expect crowned(tab).has(letter(who))
+      expect placard(tab)[2..] == explanation(tab, letter(who))
     } else {
       expect placard(tab)[0] == "No flattery can help {letter(who)}"
       expect not crowned(tab).has(letter(who)) and not with_glass(tab).has(letter(who))
