@@ -25,7 +25,7 @@ A balance is a ratio of whole numbers, and a score is the weighted average of th
 |-|-|-|
 | Weights always add up to the same whole. | The three weights of any balance add up to exactly 100%. | Writing them out, and where a drag puts them. |
 | Rankings use exact scores, with ties shown. | Everyone is ranked once, in order. A place is one more than the number who score higher, as in 1, 2, 2, 4. It's marked as tied just when someone else has that score. | Writing out the scores, the plates, the table, and the portraits' sizes. |
-| The offered balance really puts its contestant first, or level for first. | No rival scores more at an offered balance. One is level there only if they're level wherever the contestant is first. The offer is in whole percentages if any of those is as good. | That it's the one nearest the middle of the territory, and that the glide lands on it. |
+| The offered balance really puts its contestant first, or level for first. | No rival scores more at an offered balance. One is level there only if they're level wherever the contestant is first, so an offered tie is the best that they can do. The offer is in whole percentages if any of those is as good. | That it's the one nearest the middle of the territory, that the glide lands on it, and the sentences that explain a tie, a thread or a bead. |
 | Someone who is never first or level for first never has glass. That includes anyone who is beaten on all three qualities. | They own no pane, whether no verdict is open or the verdict on any contestant is. | That the page draws just those panes, in their owners' colors. |
 | Whoever is first somewhere has territory. | Just those who are first or level at some balance own a pane, which is made from the corners of their territory. They're first or level at each corner, and between any two balances where they are, and no such balance is outside the corners. A verdict about a blend has such a window among the rivals that it names, and any other leaves the window as it is. | Placing and joining the corners on the screen, which uses floating point. That each pane can be seen, that nobody has two, that each owner of a shared pane has some of its shards, and a territory's size. |
 | A click always gets a verdict. | For up to 12 contestants, the search ends without an error. It offers a balance to just those who are first or level somewhere. | Putting the verdict into words, and showing it for the portrait that was clicked, without covering it. |
@@ -41,6 +41,7 @@ It's also proved that adding a contest to the saved ones changes none of the oth
 - A mark is a whole number from 0 to 10. A contest has from 1 to 12 contestants.
 - "Beaten on all three" means strictly. Someone who matches the best mark for one quality is level in that corner, and gets a bead there. Those with the same marks share a pane.
 - Drags and sliders move in whole percentages. An offer has no tie that could be avoided. It's in whole percentages too, if any of those has no such tie, and is then the one of them nearest the middle of the territory. So a win outright in awkward fractions is preferred to a tie in whole percentages.
+- When the offer is a tie, the placard says that it's the best the contestant can do. If their territory is a line or a point, it adds that this is why their glass is a thread or a bead.
 - If any rivals beat someone on all three qualities, they're all named. Otherwise the page names two or three rivals who shut them out together. Each of those has territory, and no smaller group of rivals with territory would do. Another group of the same size might, and so might a smaller one that has someone with no territory in it.
 - While a verdict about a blend is open, the glass is divided among just the rivals that it names. Those who beat someone on all three qualities are named on the wall and the placard alone, since they may have no territory themselves.
 - A verdict sticks to the foot of the screen, and takes at most half of it. While one is open, the page scrolls as little as it can to keep it off the portrait and plate that were just clicked or took the focus, on the wall or in Scores. It follows that portrait through a glide, unless the visitor scrolls. If both can't fit, the top of the portrait goes off the screen.

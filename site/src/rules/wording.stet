@@ -37,6 +37,20 @@ fn flattery(show: Contest, who: Size, at: Balance) -> Notice {
   }
 }
 
+// Explains an offer that's only a tie. A territory with one corner is a point, and with two, a
+// line.
+pub fn consolation(show: Contest, who: Size, at: Balance) -> Text? {
+  field = show.field()
+  if not ranking.standing_of(who, field, at).is_tied { return none }
+
+  tie = "A tie is the best that {show.names([who])} can do."
+  match territory.corners(field[who], field).size {
+    1 => "{tie} That's why their glass is only a bead."
+    2 => "{tie} That's why their glass is only a thread."
+    else => tie
+  }
+}
+
 pub fn notice(show: Contest, who: Size, answer: Verdict) -> Notice {
   heading = "No flattery can help {show.names([who])}"
   match answer {

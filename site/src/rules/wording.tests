@@ -32,3 +32,8 @@ test "a blend of two names only its members" {
   expect obstacle(show, 0, answer, Balance { parts: [0, 0, 1] })
     .ends_with("Here, C and D are 1 ahead.")
 }
+
+test "a win outright needs no consolation, even on a pane that's drawn as a thread" {
+  show = show_of([[5, 7, 4], [4, 2, 8], [5, 9, 3], [7, 0, 4]])
+  expect consolation(show, 0, Balance { parts: [38, 11, 23] }) is none
+}

@@ -30,7 +30,9 @@ view Answer(finding: Finding) {
 
   <h3>{@notice.heading}</h3>
   <p>{@notice.body}</p>
-  if finding.verdict is not :flattered(_) {
+  if finding.verdict is :flattered(at) {
+    if wording.consolation(finding.about, finding.who, at) is some(words) { <p>{words}</p> }
+  } else {
     <p>{wording.obstacle(finding.about, finding.who, finding.verdict, viewing.weights)}</p>
     <p class="aside">{wording.remedy(finding.about, finding.who)}</p>
   }
