@@ -34,7 +34,7 @@ A balance is a ratio of whole numbers, and a score is the weighted average of th
 
 The proofs are of the plain functions in rules/, and stop there. That the page hands them the open contest and the present balance is only tested. Two limits are checked at run time, and are proved of any contest and of any verdict on it: that there are at most 12 contestants to judge, and that the rivals in a verdict's window are among them.
 
-It's also proved that adding a contest to the saved ones changes none of the others, that removing one loses no other, and that an edit, Undo or Redo replaces no contest but the one that it was made to, even if another tab has opened a different one. An edit changes no contestant but its own, and no name, mark or contestant's picture but the one that it's about. That it does make its own change is only tested. That a contest has from 1 to 12 contestants, each with a color of their own, is checked at run time, whenever one is edited, loaded or opened from a link. The rest of editing, undo, saving and links is only tested, and so is that a glide or a verdict ends with its contest.
+It's also proved that adding a contest to the saved ones changes none of the others, that removing one loses no other, and that an edit, Undo or Redo replaces no contest but the one that it was made to, even if another tab has opened a different one. An edit makes its own change and no other: the title, the kind of pictures, each quality, and each contestant's name, picture and marks are what it names, or else are as they were. Removing takes just that contestant, unless they're the last, and adding brings one whenever there's room. That each control sends the right edit is only tested. That a contest has from 1 to 12 contestants, each with a color of their own, is checked at run time, whenever one is edited, loaded or opened from a link. The rest of editing, undo, saving and links is only tested, and so is that a glide or a verdict ends with its contest.
 
 ## What the brief left open
 

@@ -1,6 +1,6 @@
 // The changes that can be made to a contest.
 import ./balance { Quality }
-import ./contest { Contest, Contestant, Glass, Likeness, Name, Subject }
+import ./contest { Contest, Contestant, Glass, Likeness, Name, Subject, max_contestants }
 import ./ranking { Mark }
 
 pub type Edit =
@@ -31,30 +31,59 @@ spec fn Edit.is_about(self, glass: Glass) -> Bool {
   }
 }
 
-spec fn Edit.keeps_the_rest(self, before: Contestant, after: Contestant) -> Bool {
+// Each of a contestant's details is what the edit names, or else is as it was.
+spec fn Edit.turns(self, before: Contestant, after: Contestant) -> Bool {
+  is_theirs = @is_about(before.glass)
   after.glass == before.glass
-    and (after.name == before.name or self is :rename(_, _))
-    and (after.likeness == before.likeness or self is :repaint(_, _))
+    and after.name == (if is_theirs and self is :rename(_, name) { name } else { before.name })
+    and after.likeness == (if is_theirs and self is :repaint(_, it) { it } else { before.likeness })
     and every q in 0..3 {
-      after.marks[q] == before.marks[q] or (self is :set_mark(_, it, _) and it == q)
+      after.marks[q]
+        == if is_theirs and self is :set_mark(_, quality, mark) and quality == q {
+          mark
+        } else {
+          before.marks[q]
+        }
     }
 }
 
-// An edit that isn't possible, such as one to a contestant who has gone, does nothing.
+spec fn is_new_to(show: Contest, sitter: Contestant) -> Bool {
+  sitter.name == "" and sitter.marks == [5, 5, 5] and every other in show.contestants {
+    other.glass != sitter.glass and other.likeness != sitter.likeness
+  }
+}
+
+// An edit makes its own change, and no other. One that isn't possible, such as one to a contestant
+// who has gone, does nothing.
 pub fn apply(edit show: Contest, change: Edit) {
   // No contestant is changed or lost by an edit that isn't about them.
   claim every before in old show.contestants {
     change.is_about(before.glass) or show.contestants.has(before)
   }
 
-  // Only a removal loses anyone, and nothing that was typed or slid goes but what's being edited.
-  claim change is :retitle(_) or show.title == old show.title
+  // Each setting is what the edit names, or else is as it was.
+  claim show.title == if change is :retitle(title) { title } else { old show.title }
+  claim show.subject == if change is :set_subject(subject) { subject } else { old show.subject }
   claim every q in 0..3 {
-    show.qualities[q] == old show.qualities[q] or (change is :rename_quality(it, _) and it == q)
+    show.qualities[q]
+      == if change is :rename_quality(quality, name) and quality == q {
+        name
+      } else {
+        old show.qualities[q]
+      }
   }
 
-  claim change is :remove(_) or every i, before in old show.contestants {
-    i < show.contestants.size and change.keeps_the_rest(before, show.contestants[i])
+  // A removal takes just the one that it names, unless they're the last. Any other edit keeps
+  // everyone in their place, and only an addition brings someone new, whenever there's room.
+  spec cast = old show.contestants
+  claim if change is :remove(glass) and cast.size > 1 {
+    show.contestants == cast.filter(it => it.glass != glass)
+  } else {
+    show.contestants.size
+        == cast.size + (if change is :add and cast.size < max_contestants { 1 } else { 0 })
+      and every i, after in show.contestants {
+        if i < cast.size { change.turns(cast[i], after) } else { is_new_to(old show, after) }
+      }
   }
 
   match change {
@@ -79,7 +108,14 @@ fn position(show: Contest, glass: Glass) -> Size? {
 
 // Someone with middling marks, and a color and a picture that nobody else has.
 fn newcomer(show: Contest) -> Contestant? {
-  glass = try Glass.all.first_where(it => position(show, it) is none)
+  claim if result is none { show.contestants.size == max_contestants }
+
+  glass = Glass.all.first_where(it => position(show, it) is none) else {
+    // There are as many colors as places on the wall, so they run out only when it's full.
+    proof pigeonhole(Glass.all, it => it, show.contestants.map(it => it.glass))
+    return none
+  }
+
   var likeness = 0
   while show.contestants.any(it => it.likeness == likeness) { likeness += 1 }
   Contestant { glass, name: "", likeness, marks: [5, 5, 5] }

@@ -114,8 +114,10 @@ pub fn judge(marks: Marks, field: [Marks]) -> Verdict {
 // If the offered balance is a tie, then there's no balance at which the contestant is first alone.
 pub proof fn an_offered_tie_is_the_best(who: Size, field: [Marks], other: Balance) {
   require who < field.size <= max_contestants
+
   spec elsewhere = ranking.standing_of(who, field, other)
-  claim if judge(field[who], field) is :flattered(at) and ranking.standing_of(who, field, at).is_tied {
+  claim if judge(field[who], field) is :flattered(at)
+      and ranking.standing_of(who, field, at).is_tied {
     elsewhere.place > 1 or elsewhere.is_tied
   }
 }

@@ -1,5 +1,10 @@
+import json
 import test_tabs { BrowserTab, css, open_tab, wait }
 import ../helpers { crowned, from_menu, placard, sitter, title, weights }
+import ../portraits/portrait
+import ../rules/contest { Contest }
+import ../rules/samples
+import ../rules/shelf { Shelf }
 
 with test_tabs
 
@@ -32,6 +37,98 @@ test "friends can set up a contest of their own, which is kept beside the others
   expect tab.texts(css(".easel:last-child .mark")) == ["4", "10", "8"]
   tab.click("Picture of Rex")
   expect tab.name_of(css("[role=option][aria-selected=true]")) == "White dog"
+}
+
+// The outline of the first stroke in each portrait, which tells the pictures apart.
+fn pictures(tab: BrowserTab) -> List<Text?> {
+  tab.click("Portraits")
+  tab.texts(css(".name")).map(
+    name => tab.attribute(sitter(name, part: ".portrait > g:first-of-type > path:first-child"), "d")
+  )
+}
+
+fn paintings(subject: Subject, count: Size) -> List<Text?> {
+  List.filled_by(count, likeness => portrait.painting(subject, likeness).strokes[0].path)
+}
+
+test "setting Pictures to Towns makes every portrait a town, even after a reload" {
+  tab = open_tab("/")
+  expect pictures(tab) == paintings(:people, 9)
+  tab.click("Edit")
+  tab.type("Pictures", "Towns")
+  expect pictures(tab) == paintings(:towns, 9)
+  tab.reload()
+  expect pictures(tab) == paintings(:towns, 9)
+}
+
+fn saved_contests(tab: BrowserTab) -> List<Contest> {
+  json.decode<Shelf>(tab.stored(:unsent, "contests") else panic("nothing is saved")).contests
+}
+
+test "a new title leaves the pets as pets, and all else as it was" {
+  tab = open_tab("/")
+  from_menu(tab, "Best in Show")
+  tab.click("Edit")
+  tab.type("Title", "Our pets")
+  expect pictures(tab) == paintings(:pets, 8)
+  expect saved_contests(tab)[1] == Contest { ..samples.pets, title: "Our pets" }
+}
+
+test "each control makes its own change, and no other" {
+  set_time_limit(120s)
+  open = each(0..3)
+  var expected = copy samples.all
+  edit show = expected[open]
+  tab = open_tab("/")
+  from_menu(tab, show.title)
+  tab.click("Edit")
+
+  // Each contest has its turn with a different contestant and quality.
+  (who, quality) = (3 * open + 1, open)
+  name = copy show.contestants[who].name
+  match each(0..8) {
+    0 => {
+      tab.type("Title", "New")
+      show.title = "New"
+    }
+    1 => {
+      show.subject = Subject.all[(open + each(1, 2)) % 3]
+      tab.type("Pictures", show.subject.label)
+    }
+    2 => {
+      tab.type("{["First", "Second", "Third"][quality]} quality", "New")
+      show.qualities[quality] = "New"
+    }
+    3 => {
+      tab.click("Add a contestant")
+      next = show.contestants.size
+      show.contestants.push(Contestant {
+        glass: contest.Glass.all[next],
+        name: "",
+        likeness: next,
+        marks: [5, 5, 5],
+      })
+    }
+    4 => {
+      tab.click("Remove {name}")
+      show.contestants.remove(who)
+    }
+    5 => {
+      tab.type("Name of contestant {who + 1}", "New")
+      show.contestants[who].name = "New"
+    }
+    6 => {
+      tab.click("Picture of {name}")
+      tab.click(css("[role=option]:last-child"))
+      show.contestants[who].likeness = 11
+    }
+    else => {
+      tab.type("{show.qualities[quality]} of {name}", "0")
+      show.contestants[who].marks[quality] = 0
+    }
+  }
+
+  expect saved_contests(tab) == expected
 }
 
 test "a contest that's left blank still reads properly" {
