@@ -27,7 +27,7 @@ A balance is a ratio of whole numbers, and a score is the weighted average of th
 | Rankings use exact scores, with ties shown. | Everyone is ranked once, in order. A place is one more than the number who score higher, as in 1, 2, 2, 4. It's marked as tied just when someone else has that score. | Writing out the scores, the plates, the table, and the portraits' sizes. |
 | The offered balance really puts its contestant first, or level for first. | No rival scores more at an offered balance. One is level there only if they're level wherever the contestant is first, so an offered tie is the best that they can do. The offer is in whole percentages if any of those is as good. | That it's the one nearest the middle of the territory, that the glide lands on it, and the sentences that explain a tie, a thread or a bead. |
 | Someone who is never first or level for first never has glass. That includes anyone who is beaten on all three qualities. | They own no pane, whether no verdict is open or the verdict on any contestant is. | That the page draws just those panes, in their owners' colors. |
-| Whoever is first somewhere has territory. | Just those who are first or level at some balance own a pane, which is made from the corners of their territory. They're first or level at each corner, and between any two balances where they are, and no such balance is outside the corners. A verdict about a blend has such a window among the rivals that it names, and any other leaves the window as it is. | Placing and joining the corners on the screen, which uses floating point. That each pane can be seen, that nobody has two, that each owner of a shared pane has some of its shards, and a territory's size. |
+| Whoever is first somewhere has territory. | Just those who are first or level at some balance own a pane, which is made from the corners of their territory. They're first or level at each corner, and between any two balances where they are, and no such balance is outside the corners. A verdict about a blend has such a window among the rivals that it names, and any other leaves the window as it is. Each pane that's found to be under a sliver gets one pin, and no other does. | Placing and joining the corners on the screen, which uses floating point. Finding what a sliver covers, and placing the pins. That each pane can be seen, that nobody has two, that each owner of a shared pane has some of its shards, and a territory's size. |
 | A click always gets a verdict. | For up to 12 contestants, the search ends without an error. It offers a balance to just those who are first or level somewhere. | Putting the verdict into words, and showing it for the portrait that was clicked, without covering it. |
 | The right rivals are named. | If no balance is offered, then at every balance one of the rivals who are named is ahead. If any are better on all three qualities, just those are named. Otherwise each has territory, their blend wins on all three, and no smaller group of rivals with territory would do. | That the blend's recipe is a simple one, and who is said to be ahead at the present balance. |
 | The mark that it would take to have a chance is right. | Changing that one mark gives the contestant territory if it's made at least that high, and not otherwise. | The sentence that gives it. |

@@ -154,9 +154,9 @@ const min_patch = 2.0
 
 // A sliver is drawn wider than it is, and so can hide a small neighbor, which then gets a pin.
 pub fn pins(shown: [Pane]) -> List<Pin> {
-  claim every pin in result {
-    any pane in shown { pane.owners == pin.head.owners }
-  }
+  // Every pane that would be hidden has one pin, and no other pane has any.
+  claim result.map(pin => pin.head.owners)
+    == range_list(0, shown.size).filter(i => is_hidden(i, shown)).map(i => shown[i].owners)
 
   var taken = shown.map(pane => pane.shape.center()), found = List<Pin>()
   for i, pane in shown {
@@ -168,6 +168,11 @@ pub fn pins(shown: [Pane]) -> List<Pin> {
   }
 
   found
+}
+
+// Whether the middle of this pane is under one that's drawn after it.
+spec fn is_hidden(i: Int, shown: [Pane]) -> Bool {
+  0 <= i < shown.size and any above in i + 1..shown.size { shown[above].hides(shown[i].shape.center()) }
 }
 
 fn Pane.hides(self, point: Point) -> Bool {

@@ -180,8 +180,27 @@ test "a speck of territory can be seen, though the speck beside it is drawn wide
   expect can_be_seen(Glass.all[4].color, drawn)
 }
 
-// Draws close contests until one has two small panes that are nearly on top of each other.
-fn crowded_field(seed: Int) -> List<Marks> {
+test "two panes that would be hidden have a pin each" {
+  field: List<Marks> = [
+    [1, 5, 10],
+    [3, 9, 4],
+    [4, 5, 7],
+    [1, 8, 6],
+    [4, 8, 4],
+    [2, 10, 4],
+    [5, 10, 0],
+    [8, 2, 6],
+  ]
+  tab = open_contest(field)
+  expect tab.count(css(".pin")) == 2
+  for who in [1, 4] {
+    expect tab.count(css(".pin [stroke='{Glass.all[who].color}']")) == 1
+    expect can_be_seen(Glass.all[who].color, coats(tab))
+  }
+}
+
+// Draws close contests until one has this many small panes that are each nearly on top of another.
+fn crowded_field(seed: Int, overlaps: Int) -> List<Marks> {
   var dice = random.new(seed)
   loop {
     var field = List<Marks>()
@@ -191,15 +210,19 @@ fn crowded_field(seed: Int) -> List<Marks> {
     }
 
     small = glazing.window(none, field).map(pane => pane.shape).filter(it => it.clearance() < 6.0)
+    var found = 0
     for i, shape in small {
-      if small[..i].any(it => it.center().distance_to(shape.center()) < 9.0) { return field }
+      if small[..i].any(it => it.center().distance_to(shape.center()) < 9.0) { found += 1 }
     }
+
+    if found >= overlaps { return field }
   }
 }
 
 test "everyone who has territory can be seen in a crowded window, and nobody else can" {
   set_time_limit(120s)
-  field = crowded_field(each(0..28))
+  seed = each(0..40)
+  field = crowded_field(seed, if seed < 28 { 1 } else { 2 })
   drawn = coats(open_contest(field))
   seen = Glass.all.filter(glass => can_be_seen(glass.color, drawn))
   expect seen == territory.contenders(field).map(who => Glass.all[who])
