@@ -199,8 +199,31 @@ test "two panes that would be hidden have a pin each" {
   }
 }
 
-// Draws close contests until one has this many small panes that are each nearly on top of another.
-fn crowded_field(seed: Int, overlaps: Int) -> List<Marks> {
+// Whether two small panes are nearly on top of each other.
+fn has_close_specks(panes: [Pane]) -> Bool {
+  small = panes.map(pane => pane.shape).filter(it => it.clearance() < 6.0)
+  for i, shape in small {
+    if small[..i].any(it => it.center().distance_to(shape.center()) < 9.0) { return true }
+  }
+
+  false
+}
+
+// The owners of the panes whose middles are under a thread or a bead that's drawn later.
+fn buried(panes: [Pane]) -> List<Size> {
+  var found = List<Size>()
+  for i, pane in panes {
+    middle = pane.shape.center()
+    if panes[i + 1..].any(it => it.is_sliver() and it.shape.distance_to(middle) < 6.0) {
+      found += pane.owners
+    }
+  }
+
+  found
+}
+
+// Draws close contests until one has a window that's crowded.
+fn crowded_field(seed: Int, is_crowded: fn([Pane]) -> Bool) -> List<Marks> {
   var dice = random.new(seed)
   loop {
     var field = List<Marks>()
@@ -209,21 +232,25 @@ fn crowded_field(seed: Int, overlaps: Int) -> List<Marks> {
       if marks.sum() is 15 | 16 and not field.has(marks) { field.push(marks) }
     }
 
-    small = glazing.window(none, field).map(pane => pane.shape).filter(it => it.clearance() < 6.0)
-    var found = 0
-    for i, shape in small {
-      if small[..i].any(it => it.center().distance_to(shape.center()) < 9.0) { found += 1 }
-    }
-
-    if found >= overlaps { return field }
+    if is_crowded(glazing.window(none, field)) { return field }
   }
 }
 
 test "everyone who has territory can be seen in a crowded window, and nobody else can" {
   set_time_limit(120s)
-  seed = each(0..40)
-  field = crowded_field(seed, if seed < 28 { 1 } else { 2 })
+  field = crowded_field(each(0..28), has_close_specks)
   drawn = coats(open_contest(field))
   seen = Glass.all.filter(glass => can_be_seen(glass.color, drawn))
   expect seen == territory.contenders(field).map(who => Glass.all[who])
+}
+
+test "however many panes are buried, each has a pin, and its owner can be seen" {
+  set_time_limit(120s)
+  field = crowded_field(each(0..14), panes => buried(panes).size >= 2)
+  tab = open_contest(field)
+  drawn = coats(tab)
+  for who in buried(glazing.window(none, field)) {
+    expect tab.count(css(".pin [stroke='{Glass.all[who].color}']")) == 1
+    expect can_be_seen(Glass.all[who].color, drawn)
+  }
 }
