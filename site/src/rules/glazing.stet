@@ -172,7 +172,8 @@ pub fn pins(shown: [Pane]) -> List<Pin> {
 
 // Whether the middle of this pane is under one that's drawn after it.
 spec fn is_hidden(i: Int, shown: [Pane]) -> Bool {
-  0 <= i < shown.size and any above in i + 1..shown.size { shown[above].hides(shown[i].shape.center()) }
+  0 <= i < shown.size
+    and any above in i + 1..shown.size { shown[above].hides(shown[i].shape.center()) }
 }
 
 fn Pane.hides(self, point: Point) -> Bool {
