@@ -7,6 +7,7 @@ Give some suitors, pets or towns marks for three qualities. A stained-glass tria
 - **Drag across the glass,** or use the sliders. The portraits swell, change places and pull faces.
 - **Click a portrait** to glide to a balance that flatters it. If there's none, you see the rivals in the way, why one of them is always ahead, and what mark would change that.
 - **Scores** has the figures, and **Edit** changes the names, marks and pictures.
+- **Friends** keeps each friend's balance, flags it on the glass, and finds the compromise, who wears a rosette on the wall.
 - **New contest** starts your own, and **Share** copies a link to the contest at its present balance.
 
 It's written in Stet, whose pages are experimental, and it has been tried only in Chromium. These need Node 22.15 or later.
@@ -36,6 +37,18 @@ The proofs are of the plain functions in rules/, and stop there. That the page h
 
 It's also proved that adding a contest to the saved ones changes none of the others, that removing one loses no other, and that an edit, Undo or Redo replaces no contest but the one that it was made to, even if another tab has opened a different one. An edit makes its own change and no other: the title, the kind of pictures, each quality, and each contestant's name, picture and marks are what it names, or else are as they were. Removing takes just that contestant, unless they're the last, and adding brings one whenever there's room. That each control sends the right edit is only tested. That a contest has from 1 to 12 contestants, each with a color of their own, is checked at run time, whenever one is edited, loaded or opened from a link. The rest of editing, undo, saving and links is only tested, and so is that a glide or a verdict ends with its contest.
 
+## Friends and the compromise
+
+A contest has up to 8 friends, each with a name and an exact balance. They're part of the contest, so they're saved, shared, undone and redone with it. Earlier saves and links open with none.
+
+What a friend **gives up** for a contestant is their favorite's score less that contestant's, both at that friend's balance. With two or more friends, the **compromise** is the contestant whose largest amount given up is smallest. Those who are level are compared by their second largest amounts, then their third, and so on, and any who are still level are tied. The compromise needn't have territory. The crown, the ranking, the glass and verdicts take no notice of friends.
+
+These must always hold:
+
+- For any rival, some friend gives up at least as much as anyone does for the compromise. No rival scores as high for every friend, and higher for one.
+- Neither the order of friends or contestants nor the present balance changes who the compromise is.
+- Dragging, gliding, editing marks, saving and sharing never move or round a friend's balance.
+
 ## What the brief left open
 
 - A mark is a whole number from 0 to 10. A contest has from 1 to 12 contestants.
@@ -46,7 +59,9 @@ It's also proved that adding a contest to the saved ones changes none of the oth
 - While a verdict about a blend is open, the glass is divided among just the rivals that it names. Those who beat someone on all three qualities are named on the wall and the placard alone, since they may have no territory themselves.
 - A verdict sticks to the foot of the screen, and takes at most half of it. While one is open, the page scrolls as little as it can to keep it off the portrait and plate that were just clicked or took the focus, on the wall or in Scores. It follows that portrait through a glide, unless the visitor scrolls. If both can't fit, the top of the portrait goes off the screen.
 - When another contest is opened, by any means, a glide stops where it is and the verdict closes for good. Another tab's edit to the open contest does the same. A link sets its own balance.
-- The size of a territory is the one figure that's rounded. A very thin one is drawn wider than it is, so that it can be seen. If that would hide a small neighbor, the neighbor gets a pin: a bead in its color, with a line back to it.
+- The size of a territory is the one figure that's rounded. A very thin one is drawn wider than it is, so that it can be seen. If that would hide a small neighbor, the neighbor gets a pin: a label with its owner's name, and a line back to it.
+- During a glide, adding a friend or taking a balance uses the glide's destination.
+- A link whose friends differ from yours opens as another contest. The Contests menu numbers repeated titles, as in "Pets (2)".
 - Contests are saved in the browser, and all of its tabs show the same one. A link holds its whole contest, so nothing is sent to a server. A change is refused, with a message, if another tab has just changed or deleted its contest. A browser has no lock on its storage, so if two tabs save within a few milliseconds, one change may be lost.
 - Contests outlast a crash of the browser, and come back a moment after the page next opens. If that's by a link, they may take the place of the link's contest, and the link then has to be opened again. The balance isn't saved.
 - If the saved contests can't be read, a message says so until it's dismissed, and the page opens with the samples, or with what an earlier version of it saved. The text is set aside in the browser at the next save, and until then each reload shows the message. Nothing offers it back. A page that's already open keeps the contests that it has.
