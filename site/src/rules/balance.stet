@@ -34,6 +34,11 @@ pub proof fn weights_add_up_to_100(balance: Balance) {
   claim a.numerator + b.numerator + c.numerator == 100 * a.denominator
 }
 
+// Whether two balances give each quality exactly the same weight.
+pub spec fn Balance.is_same_point(self, other: Balance) -> Bool {
+  every q in 0..3 { @parts[q] * other.total() == other.parts[q] * @total() }
+}
+
 // The same balance in its lowest terms, so that `==` can tell whether two are one point.
 pub fn Balance.reduced(self) -> Balance {
   claim any scale: Int {

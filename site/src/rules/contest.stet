@@ -1,6 +1,7 @@
-// What friends are arguing about: three qualities, and the contestants with their marks.
+// What friends are arguing about: three qualities, the contestants with their marks, and the
+// balance that each friend would choose.
 import unicode
-import ./balance { Quality }
+import ./balance { Balance, Quality }
 import ./ranking { Marks }
 
 // Each contestant has a color of glass to themselves, which also identifies them.
@@ -39,11 +40,18 @@ pub data Contestant { key glass: Glass, name: Name, likeness: Likeness, marks: M
 
 pub fn Contestant.label(self) -> Text { or_else(@name, "Contestant {Int(@glass) + 1}") }
 
+pub const max_friends = 8
+
+// A friend is known by their position among the contest's friends.
+pub data Friend { name: Name, at: Balance }
+pub type Friends = List<Friend> where it.size <= max_friends
+
 pub data Contest {
   title: Name,
   subject: Subject,
   qualities: [Name; 3],
   contestants: List<Contestant>,
+  friends: Friends = [],
 }
   where 1 <= contestants.size <= max_contestants and every later in 0..contestants.size {
     every earlier in 0..later { contestants[earlier].glass != contestants[later].glass }
@@ -53,6 +61,10 @@ pub fn Contest.label(self) -> Text { or_else(@title, "Untitled contest") }
 
 pub fn Contest.quality(self, quality: Quality) -> Text {
   or_else(@qualities[quality], "Quality {quality + 1}")
+}
+
+pub fn Contest.friend_label(self, position: Size) -> Text {
+  or_else(@friends[position].name, "Friend {position + 1}")
 }
 
 pub fn Contest.field(self) -> List<Marks> {

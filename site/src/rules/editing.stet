@@ -1,6 +1,9 @@
 // The changes that can be made to a contest.
-import ./balance { Quality }
-import ./contest { Contest, Contestant, Glass, Likeness, Name, Subject, max_contestants }
+import ./balance { Balance, Quality }
+import ./contest {
+  Contest, Contestant, Friend, Friends, Glass, Likeness, Name, Subject, max_contestants,
+  max_friends,
+}
 import ./ranking { Mark }
 
 pub type Edit =
@@ -12,6 +15,9 @@ pub type Edit =
   | rename(Glass, Name)
   | repaint(Glass, Likeness)
   | set_mark(Glass, Quality, Mark)
+  | friends(FriendEdit)
+
+pub type FriendEdit = add(Balance) | remove(Size) | rename(Size, Name) | move(Size, Balance)
 
 // Typing in one field or moving one slider is many edits, which are undone together.
 pub fn Edit.continues(self, previous: Edit) -> Bool {
@@ -20,6 +26,7 @@ pub fn Edit.continues(self, previous: Edit) -> Bool {
     (:rename_quality(a, _), :rename_quality(b, _)) => a == b
     (:rename(a, _), :rename(b, _)) => a == b
     (:set_mark(a, p, _), :set_mark(b, q, _)) => a == b and p == q
+    (:friends(:rename(a, _)), :friends(:rename(b, _))) => a == b
     else => false
   }
 }
@@ -86,6 +93,13 @@ pub fn apply(edit show: Contest, change: Edit) {
       }
   }
 
+  // Only an edit to the friends changes them.
+  claim if change is :friends(it) {
+    it.turns(old show.friends, show.friends)
+  } else {
+    identical(show.friends, old show.friends)
+  }
+
   match change {
     :retitle(title) => show.title = title
     :set_subject(subject) => show.subject = subject
@@ -99,6 +113,41 @@ pub fn apply(edit show: Contest, change: Edit) {
       show.contestants[position(show, glass) else return].likeness = likeness
     :set_mark(glass, quality, mark) =>
       show.contestants[position(show, glass) else return].marks[quality] = mark
+    :friends(it) => apply_to_friends(edit show.friends, it)
+  }
+}
+
+// A removal takes just the friend that it names, and an addition brings one whenever there's room.
+// Everyone else's name and balance are what the edit names, or else are as they were.
+spec fn FriendEdit.turns(self, before: [Friend], after: [Friend]) -> Bool {
+  match self {
+    :add(at) if before.size < max_friends => after.size == before.size + 1
+      and after[..before.size] == before
+      and after[before.size].name == ""
+      and after[before.size].at.is_same_point(at)
+    :remove(gone) if gone < before.size => after == before[..gone] + before[gone + 1..]
+    else => after.size == before.size and every i, friend in after {
+      friend.name == (if self is :rename(who, name) and who == i { name } else { before[i].name })
+        and if self is :move(who, at) and who == i {
+          friend.at.is_same_point(at)
+        } else {
+          friend.at == before[i].at
+        }
+    }
+  }
+}
+
+// A balance is kept in its lowest terms, so that contests are equal however it was reached.
+fn apply_to_friends(edit friends: Friends, change: FriendEdit) {
+  claim change.turns(old friends, friends)
+
+  match change {
+    :add(at) => if friends.size < max_friends {
+      friends.push(Friend { name: "", at: at.reduced() })
+    }
+    :remove(who) => if who < friends.size { friends.remove(who) }
+    :rename(who, name) => if who < friends.size { friends[who].name = name }
+    :move(who, at) => if who < friends.size { friends[who].at = at.reduced() }
   }
 }
 

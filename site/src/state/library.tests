@@ -1,6 +1,7 @@
+import codec
 import json
-import test_tabs { BrowserTab, open_blank_tab, open_tab, wait }
-import ../helpers { from_menu, title }
+import test_tabs { BrowserTab, css, open_blank_tab, open_tab, wait }
+import ../helpers { from_menu, title, weights }
 import ../rules/balance
 import ../rules/contest { Contest }
 import ../rules/editing
@@ -83,6 +84,32 @@ test "a link that's the first thing opened since that version loses none of them
   tab.store(:local, "contests", json.encode(earlier))
   tab.visit("/#{Invitation { show: editing.blank, at: balance.even }.packed()}")
   expect saved(tab).contests == earlier.contests + [editing.blank]
+}
+
+// A contest as it was written before there were friends.
+const friendless = `{"title":"Mine","subject":"pets","qualities":["A","B","C"],"contestants":[{"glass":"ruby","name":"Rex","likeness":2,"marks":[1,2,3]}]}`
+
+test "a save or a link from before there were friends opens with none, and with no message" {
+  tab = open_tab("/")
+  if each(true, false) {
+    earlier = `{"contests":[` + friendless + `],"open":0}`
+    tab.store(each(:unsent, :local), "contests", earlier, is_heard: false)
+    tab.reload()
+  } else {
+    tab.visit("/#{codec.base64_url(`{"show":` + friendless + `,"at":{"parts":[1,2,7]}}`)}")
+    expect weights(tab) == ["10%", "20%", "70%"]
+  }
+
+  expect title(tab) == "Mine" and tab.count(css(".toast")) == 0
+  tab.click("Edit")
+  tab.type("C of Rex", "4")
+  expect saved(tab).current() == Contest {
+    title: "Mine",
+    subject: :pets,
+    qualities: ["A", "B", "C"],
+    contestants: [contest.Contestant { glass: :ruby, name: "Rex", likeness: 2, marks: [1, 2, 4] }],
+    friends: [],
+  }
 }
 
 const set_aside = "Your saved contests couldn't be read, so they've been set aside."
