@@ -5,6 +5,7 @@ import widgets/toasts
 import ./state/library
 import ./state/rooms { Room }
 import ./state/viewing
+import ./views/friends { FriendsRoom }
 import ./views/placard { Placard }
 import ./views/scores { Scores }
 import ./views/sharing { BrowserCopier, Copier }
@@ -58,9 +59,10 @@ view Exhibit() {
       match rooms.room {
         :wall => <PortraitWall/>
         :scores => <Scores/>
+        :friends => <FriendsRoom/>
         :studio => <Studio/>
       }
-      if rooms.room != :studio { <Placard/> }
+      if rooms.room is :wall | :scores { <Placard/> }
     </tabs.Panel>
   </section>
 }

@@ -1,9 +1,10 @@
 // Steps and questions that the page's tests share.
 import test_tabs { BrowserTab, css, open_tab }
-import ./rules/balance
-import ./rules/contest { Contest, Contestant, Glass }
+import ./rules/balance { Balance }
+import ./rules/contest { Contest, Contestant, Friend, Glass }
 import ./rules/invitation { Invitation }
 import ./rules/ranking { Marks }
+import ./rules/samples
 
 pub fn weights(tab: BrowserTab) -> List<Text> { tab.texts(css(".weight")) }
 
@@ -38,11 +39,41 @@ pub fn open_contest(field: [Marks]) -> BrowserTab {
   open_named(List.filled_by(field.size, who => (letter(who), field[who])))
 }
 
-pub fn open_named(entries: [(Text, Marks)]) -> BrowserTab {
+pub fn open_named(entries: [(Text, Marks)]) -> BrowserTab { open_link(contest_of(entries)) }
+
+pub fn contest_of(entries: [(Text, Marks)]) -> Contest {
   contestants = List.filled_by(entries.size, who => {
     Contestant { glass: Glass.all[who], name: entries[who].0, likeness: who, marks: entries[who].1 }
   })
 
-  show = Contest { title: "", subject: :people, qualities: ["X", "Y", "Z"], contestants }
+  Contest { title: "", subject: :people, qualities: ["X", "Y", "Z"], contestants }
+}
+
+pub fn open_link(show: Contest) -> BrowserTab {
   open_tab("/#{Invitation { show, at: balance.even }.packed()}")
+}
+
+pub fn shared_address(tab: BrowserTab) -> Text {
+  tab.click("Share")
+  (_, fragment) = (tab.copied() else panic("nothing was copied")).cut('#')
+  "/#{fragment else panic("the link has no fragment")}"
+}
+
+pub fn friend(name: Str, parts: [balance.Part; 3]) -> Friend {
+  Friend { name, at: Balance { parts }.reduced() }
+}
+
+pub const party = Contest {
+  ..samples.suitors,
+  friends: [friend("Ann", [70, 20, 10]), friend("Bo", [10, 70, 20]), friend("Cy", [20, 10, 70])],
+}
+
+// Each friend's row in the Friends tab, as their name, their weights and their favorites.
+pub fn friends(tab: BrowserTab) -> List<Text> {
+  List.filled_by(tab.count(css(".friend")), i => {
+    row = ".friend:nth-child({i + 1})"
+    typed = tab.value(css("{row} input"))
+    name = if typed.is_empty() { tab.attribute(css("{row} input"), "placeholder") else "" } else { typed }
+    "{name}: {tab.texts(css("{row} .percent")).join(" ")}: {tab.texts(css("{row} .favorites")).join("|")}"
+  })
 }

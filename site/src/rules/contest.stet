@@ -46,6 +46,8 @@ pub const max_friends = 8
 pub data Friend { name: Name, at: Balance }
 pub type Friends = List<Friend> where it.size <= max_friends
 
+pub fn Friend.label(self, position: Size) -> Text { or_else(@name, "Friend {position + 1}") }
+
 pub data Contest {
   title: Name,
   subject: Subject,
@@ -61,10 +63,6 @@ pub fn Contest.label(self) -> Text { or_else(@title, "Untitled contest") }
 
 pub fn Contest.quality(self, quality: Quality) -> Text {
   or_else(@qualities[quality], "Quality {quality + 1}")
-}
-
-pub fn Contest.friend_label(self, position: Size) -> Text {
-  or_else(@friends[position].name, "Friend {position + 1}")
 }
 
 pub fn Contest.field(self) -> List<Marks> {

@@ -36,6 +36,13 @@ pub fn is_first(marks: Marks, field: [Marks], at: Balance) -> Bool {
   field.all(rival => points(rival, at) <= points(marks, at))
 }
 
+// Everyone who is first, or level for first.
+pub fn favorites(field: [Marks], at: Balance) -> List<Size> {
+  claim result == range_list(0, field.size).filter(who => is_first(field[who], field, at))
+
+  List.filled_by(field.size, who => Size(who)).filter(who => is_first(field[who], field, at))
+}
+
 pub data Standing { who: Size, score: Fraction, place: Int, is_tied: Bool }
 
 pub fn Standing.label(self) -> Text {

@@ -4,6 +4,7 @@ import ./viewing
 pub table Room | label: Str {
   wall         | "Portraits"
   scores       | "Scores"
+  friends      | "Friends"
   studio       | "Edit"
 }
 

@@ -25,6 +25,11 @@ pub live finding: Finding? = if @latest?.about == library.current { @latest } el
 pub live blockers = @finding?.verdict.blockers() else []
 pub live is_gliding = glide.running
 
+var destination = balance.even
+
+// The balance that the visitor has chosen, which a glide may not have reached yet.
+pub live intended = if @is_gliding { @destination } else { @weights }
+
 pub fn move_to(target: Balance) {
   glide.stop()
   if @latest?.verdict is some(:flattered(_)) { @latest = none }
@@ -55,9 +60,10 @@ task end_with_contest {
 }
 
 // A glide passes through whole percentages, and lands exactly on its target.
-action glide(target: Balance) {
+pub action glide(target: Balance) {
   restart if running
 
+  @destination = target
   @sliding = none
   if @weights != target and not Window.matches_media("(prefers-reduced-motion: reduce)") {
     (from, to) = (triangle.position(@weights), triangle.position(target))

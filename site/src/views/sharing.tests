@@ -1,13 +1,7 @@
-import test_tabs { BrowserTab, css, open_tab }
-import ../helpers { crowned, title, weights }
+import test_tabs { css, open_tab }
+import ../helpers { crowned, shared_address, title, weights }
 
 with test_tabs
-
-fn shared_address(tab: BrowserTab) -> Text {
-  tab.click("Share")
-  (_, fragment) = (tab.copied() else panic("nothing was copied")).cut('#')
-  "/#{fragment else panic("the link has no fragment")}"
-}
 
 test "a friend sees the same contest at the same balance, and keeps their edits to it" {
   tab = open_tab("/")

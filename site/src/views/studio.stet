@@ -26,14 +26,18 @@ pub view Studio() {
       if @is_full {
         <span class="muted">"The wall has room for {contest.max_contestants}."</span>
       }
-      <button class="ghost end" disabled={not library.can_undo} on.click={library.undo_edit()}>
-        <Icon name={icons.undo_2}/>"Undo"
-      </button>
-      <button class="ghost" disabled={not library.can_redo} on.click={library.redo_edit()}>
-        <Icon name={icons.redo_2}/>"Redo"
-      </button>
+      <UndoButtons/>
     </div>
   </div>
+}
+
+pub view UndoButtons() {
+  <button class="ghost end" disabled={not library.can_undo} on.click={library.undo_edit()}>
+    <Icon name={icons.undo_2}/>"Undo"
+  </button>
+  <button class="ghost" disabled={not library.can_redo} on.click={library.redo_edit()}>
+    <Icon name={icons.redo_2}/>"Redo"
+  </button>
 }
 
 view Settings() {
@@ -68,7 +72,7 @@ view Settings() {
   </div>
 }
 
-view NameField(name: Str, on.rename: Name, ...input) {
+pub view NameField(name: Str, on.rename: Name, ...input) {
   <input
     autocomplete="off"
     maxlength={contest.max_name_length}

@@ -1,0 +1,88 @@
+// The balance that each friend would choose.
+import icons { Icon }
+import ../rules/contest { Friend, max_friends }
+import ../rules/ranking
+import ../state/library { revise }
+import ../state/viewing
+import ./studio { NameField, UndoButtons }
+
+pub view FriendsRoom() {
+  live friends = library.current.friends
+
+  fn add_friend() {
+    revise(:friends(:add(viewing.intended)))
+    Window.focus("friend-{@friends.size - 1}")
+  }
+
+  <div class="friends" tabindex="-1" on.focusin={library.end_step()}>
+    <div class="row">
+      <button disabled={@friends.size == max_friends} on.click={add_friend()}>
+        <Icon name={icons.plus}/>"Add a friend"
+      </button>
+      <UndoButtons/>
+    </div>
+    if @friends.is_empty() {
+      <p class="hint">
+        "Drag across the glass to the balance that a friend would choose, and then add them. With two or more friends, the gallery finds their compromise."
+      </p>
+    } else {
+      <ol>
+        for position, friend in @friends key position {
+          <FriendRow position={position} friend={friend}/>
+        }
+      </ol>
+    }
+    if @friends.size == max_friends {
+      <p class="hint">"A contest has room for {max_friends} friends."</p>
+    }
+  </div>
+}
+
+view FriendRow(position: Size, friend: Friend) {
+  show = library.current
+  name = friend.label(position)
+  favorites = ranking.favorites(library.field, friend.at)
+
+  <li class="friend">
+    <span class="position" aria-hidden="true">"{position + 1}"</span>
+    <NameField
+      name={friend.name}
+      id="friend-{position}"
+      class="name-field"
+      aria-label="Name of friend {position + 1}"
+      placeholder={name}
+      on.rename={revise(:friends(:rename(position, value)))}
+    />
+    <p class="leaning">
+      for quality in 0..3 {
+        <span>
+          "{show.quality(quality)} "
+          <span class="percent">"{friend.at.weight(quality).exact()}%"</span>
+        </span>
+      }
+      <span class="choice">
+        if favorites.size == 1 { "Favorite: " } else { "Favorites: " }
+        <span class="favorites">{show.names(favorites)}</span>
+      </span>
+    </p>
+    <div class="row actions">
+      <button class="small" aria-label="Show {name}" on.click={viewing.glide(friend.at)}>
+        "Show"
+      </button>
+      <button
+        class="small"
+        aria-label="Take this balance for {name}"
+        on.click={revise(:friends(:move(position, viewing.intended)))}
+      >
+        "Take this balance"
+      </button>
+      <button
+        class="ghost small"
+        aria-label="Remove {name}"
+        on.click={revise(:friends(:remove(position)))}
+      >
+        "Remove"
+      </button>
+    </div>
+  </li>
+}

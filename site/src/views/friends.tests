@@ -1,0 +1,149 @@
+import json
+import test_tabs { BrowserTab, css, open_tab, wait }
+import ../helpers {
+  crowned, friends, from_menu, open_link, party, point_at, shared_address, sitter, weights,
+}
+import ../rules/shelf { Shelf }
+
+with test_tabs
+
+const ann = "Ann: 70% 20% 10%: Lady Quill"
+const bo = "Bo: 10% 70% 20%: Prince Florian"
+const cy = "Cy: 20% 10% 70%: Baron Bullion"
+
+fn open_party() -> BrowserTab {
+  tab = open_link(party)
+  tab.set_frame_rate(5)
+  tab.click("Friends")
+  tab
+}
+
+test "a sample or a new contest has no friends, and the tab says how to begin" {
+  tab = open_tab("/")
+  expect tab.texts(css("[role=tab]")) == ["Portraits", "Scores", "Friends", "Edit"]
+  if each(true, false) { tab.click("New contest") }
+  tab.click("Friends")
+  expect friends(tab).is_empty() and tab.has_text(css(".hint"), "and then add them")
+}
+
+test "a friend keeps the balance that they were added at, and Show goes back to it" {
+  tab = open_tab("/")
+  tab.set_frame_rate(5)
+  tab.click("Friends")
+  for i, (name, top, right) in [("Ann", 70.0, 10.0), ("Bo", 10.0, 20.0), ("Cy", 20.0, 70.0)] {
+    point_at(tab, top, right)
+    tab.pointer_down()
+    tab.pointer_up()
+    tab.click("Add a friend")
+    field = "Name of friend {i + 1}"
+    expect tab.is_focused(field) and tab.attribute(field, "maxlength") == "32"
+    tab.type(field, name)
+  }
+
+  expect friends(tab) == [ann, bo, cy]
+  tab.click("Show Bo")
+  expect weights(tab) != ["10%", "70%", "20%"]
+  wait(2s)
+  expect weights(tab) == ["10%", "70%", "20%"] and friends(tab) == [ann, bo, cy]
+  tab.click("Portraits")
+  expect crowned(tab) == ["Prince Florian"]
+}
+
+test "there's room for eight friends, and blank names go by position" {
+  tab = open_tab("/")
+  tab.click("Friends")
+  for _ in 0..8 { tab.click("Add a friend") }
+  expect tab.is_disabled("Add a friend")
+  tab.click("Remove Friend 2")
+  expect tab.is_enabled("Add a friend")
+  expect friends(tab) == List.filled_by(7, i => "Friend {i + 1}: 33⅓% 33⅓% 33⅓%: Dame Prudence")
+}
+
+test "adding or taking uses a glide's destination, or the place where it was stopped" {
+  tab = open_party()
+  tab.click("Show Cy")
+  wait(450ms)
+  is_stopped = each(true, false)
+  if is_stopped { tab.click("Weigh them evenly") }
+  expect weights(tab) != ["20%", "10%", "70%"]
+  tab.click("Take this balance for Bo")
+  tab.click("Add a friend")
+  there = if is_stopped { "33⅓% 33⅓% 33⅓%: Dame Prudence" } else { "20% 10% 70%: Baron Bullion" }
+  wait(2s)
+  expect friends(tab) == [ann, "Bo: {there}", cy, "Friend 4: {there}"]
+}
+
+test "an edit to the marks changes a friend's favorites, and not their balance" {
+  tab = open_party()
+  tab.click("Edit")
+  tab.type("Wit of Lord Dreary", "10")
+  tab.type("Looks of Lord Dreary", "4")
+  tab.type("Fortune of Lord Dreary", "3")
+  tab.click("Remove Prince Florian")
+  tab.click("Friends")
+  expect friends(tab) == ["{ann} and Lord Dreary", "Bo: 10% 70% 20%: Contessa Luxe", cy]
+}
+
+test "friends and other edits are undone and redone in one history, from either tab" {
+  tab = open_party()
+  for name in ["B", "Be", "Bea"] { tab.type("Name of friend 2", name) }
+  tab.click("Edit")
+  tab.click("Remove Lady Quill")
+  tab.click("Friends")
+  tab.click("Take this balance for Cy")
+  tab.click("Remove Ann")
+  (bea, bereft) = ("Bea: 10% 70% 20%: Prince Florian", "Ann: 70% 20% 10%: Captain Dash")
+  moved = "Cy: 33⅓% 33⅓% 33⅓%: Dame Prudence"
+  versions: List<List<Text>> = [
+    [ann, bo, cy],
+    [ann, bea, cy],
+    [bereft, bea, cy],
+    [bereft, bea, moved],
+    [bea, moved],
+  ]
+  for version in reverse versions[1..] {
+    expect friends(tab) == version
+    tab.click("Undo")
+  }
+
+  expect friends(tab) == versions[0] and tab.is_disabled("Undo")
+  for version in versions[1..] {
+    tab.click("Edit")
+    tab.click("Redo")
+    tab.click("Friends")
+    expect friends(tab) == version
+  }
+}
+
+test "friends stay with their own contest, through a reload and in its link" {
+  tab = open_party()
+  tab.reload()
+  guest = open_tab(shared_address(tab), browser: "guest")
+  for it in [tab, guest] {
+    it.click("Friends")
+    expect friends(it) == [ann, bo, cy]
+    from_menu(it, "Best in Show")
+    expect friends(it).is_empty()
+  }
+}
+
+test "another tab's change to the friends shows at once, and can't be undone from here" {
+  tab = open_party()
+  tab.click("Remove Ann")
+  other = open_tab("/")
+  other.click("Friends")
+  other.click("Remove Cy")
+  expect friends(tab) == [bo] and tab.is_disabled("Undo")
+}
+
+test "if two tabs remove a friend at once, the second is refused, and nobody else goes" {
+  tab = open_party()
+  var theirs = json.decode<Shelf>(tab.stored(:unsent, "contests") else panic("nothing is saved"))
+  var revised = copy party
+  revised.friends.remove(0)
+  expect theirs.replace(party, revised)
+  tab.store(:unsent, "contests", json.encode(theirs), is_heard: false)
+  tab.click("Remove Ann")
+  expect friends(tab) == [bo, cy]
+  expect tab.is_visible("Another tab changed this contest first, so your last change wasn't made.")
+}
