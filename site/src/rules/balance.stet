@@ -7,6 +7,7 @@ pub const whole = 100
 
 // This is far finer than any balance that the gallery needs, and keeps sums well inside an Int.
 const max_part = 1_000_000
+pub const max_total = 3 * max_part
 
 pub type Quality = Int where 0 <= it < 3
 pub type Part = Int where 0 <= it <= max_part

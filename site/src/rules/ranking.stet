@@ -45,9 +45,11 @@ pub fn favorites(field: [Marks], at: Balance) -> List<Size> {
 
 pub data Standing { who: Size, score: Fraction, place: Int, is_tied: Bool }
 
-pub fn Standing.label(self) -> Text {
-  ordinal = "{@place}{ordinal_suffix(@place)}"
-  if @is_tied { "Tied {ordinal}" } else { ordinal }
+pub fn Standing.label(self) -> Text { place_label(@place, @is_tied) }
+
+pub fn place_label(place: Int, is_tied: Bool) -> Text {
+  ordinal = "{place}{ordinal_suffix(place)}"
+  if is_tied { "Tied {ordinal}" } else { ordinal }
 }
 
 // A contest is too small to have a 21st.
