@@ -55,6 +55,8 @@ main { display: grid; grid-template-columns: minmax(0, 5fr) minmax(0, 7fr); gap:
   .masthead .row { --gap: 6px }
   .masthead .row > button { padding-inline: 10px; font-size: 0.9rem }
   .exhibit h2 { font-size: 1.1rem }
+  .exhibit [role="tablist"] { gap: 14px }
+  .exhibit [role="tab"] { font-size: 0.9rem }
 }
 
 /* The box of pictures that opens from a contestant's portrait in the studio. */

@@ -33,6 +33,11 @@ pub fn Placing.largest(self) -> Fraction {
   @amounts.max_by(in_grains) else panic("there's an amount")
 }
 
+// Several friends may be level for giving up the most.
+pub fn Placing.is_largest(self, amount: Fraction) -> Bool {
+  @amounts.all(other => in_grains(other) <= in_grains(amount))
+}
+
 // Everyone's placing, with the compromise first. Places are shared and skipped as on the plates.
 // With fewer than two friends, there's no such ranking.
 pub fn placings(field: [Marks], friends: [Balance]) -> List<Placing> {

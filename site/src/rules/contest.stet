@@ -72,6 +72,8 @@ pub fn Contest.field(self) -> List<Marks> {
   @contestants.map(contestant => contestant.marks)
 }
 
+pub fn Contest.balances(self) -> List<Balance> { @friends.map(friend => friend.at) }
+
 // Lists some contestants in a sentence, as in "Ada, Bo and Cy".
 pub fn Contest.names(self, which: [Size]) -> Text {
   listed(which.map(who => @contestants[who].label()))

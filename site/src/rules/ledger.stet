@@ -1,6 +1,7 @@
-// The rows of the table of scores.
+// The rows of the table of scores, and of the table of what friends give up.
 import fields
 import ./balance { Balance }
+import ./compromise
 import ./contest { Contest }
 import ./ranking { Marks }
 import ./territory
@@ -61,3 +62,19 @@ fn holding(marks: Marks, field: [Marks]) -> (F64, Text) {
 expect holding([5, 1, 1], [[5, 2, 2]]).1 == "A point"
 expect holding([5, 2, 1], [[5, 2, 2]]).1 == "A line"
 expect holding([1, 0, 0], [[0, 1, 1]]).1 == "25.0%"
+
+pub data Amount { text: Text, is_largest: Bool }
+
+// The amounts are in the friends' order.
+pub data Concession { who: Size, name: Text, place: Text, amounts: List<Amount> }
+
+pub Concession is fields.Fields
+
+pub fn concessions(show: Contest) -> List<Concession> {
+  compromise.placings(show.field(), show.balances()).map(placing => Concession {
+    who: placing.who,
+    name: show.contestants[placing.who].label(),
+    place: ranking.place_label(placing.place, placing.is_tied),
+    amounts: placing.amounts.map(it => Amount { text: it.exact(), is_largest: placing.is_largest(it) }),
+  })
+}

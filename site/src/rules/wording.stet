@@ -1,6 +1,7 @@
-// The sentences on the placard.
+// The sentences on the placard, and in the Friends tab.
 import ./balance { Balance }
 import ./blend { Blend }
+import ./compromise
 import ./contest { Contest, listed }
 import ./fraction { Fraction }
 import ./ranking { Marks, Standing }
@@ -105,4 +106,12 @@ pub fn challenge(field: [Marks]) -> Text {
   }
 
   "No flattery can help {hopeless} of these {field.size}. Can you tell which?"
+}
+
+pub fn settlement(show: Contest) -> Text? {
+  best = try compromise.placings(show.field(), show.balances()).first()
+  names = show.names(compromise.chosen(show.field(), show.balances()))
+  who = if best.is_tied { "a tie between {names}" } else { names }
+  most = if best.largest().numerator == 0 { "anything" } else { "more than {best.largest().exact()}" }
+  "The compromise is {who}. Nobody gives up {most}."
 }

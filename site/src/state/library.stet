@@ -2,6 +2,7 @@
 import storage
 import extra/undo
 import widgets/toasts
+import ../rules/compromise
 import ../rules/contest { Contest }
 import ../rules/editing { Edit }
 import ../rules/shelf
@@ -27,6 +28,7 @@ pub live contests = @store.value.contests
 pub live open = @store.value.open
 pub live current = @store.value.current()
 pub live field = @current.field()
+pub live compromises = compromise.chosen(@field, @current.balances())
 pub live can_undo = @history.can_undo()
 pub live can_redo = @history.can_redo()
 

@@ -4,6 +4,7 @@ import ../rules/contest { Friend, max_friends }
 import ../rules/ranking
 import ../state/library { revise }
 import ../state/viewing
+import ./settlement { Settlement }
 import ./studio { NameField, UndoButtons }
 
 pub view FriendsRoom() {
@@ -32,9 +33,11 @@ pub view FriendsRoom() {
         }
       </ol>
     }
+    if @friends.size == 1 { <p class="hint">"Add another friend to find the compromise."</p> }
     if @friends.size == max_friends {
       <p class="hint">"A contest has room for {max_friends} friends."</p>
     }
+    <Settlement/>
   </div>
 }
 

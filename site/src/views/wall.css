@@ -88,6 +88,24 @@
   white-space: nowrap;
 }
 
+.rosette {
+  position: absolute;
+  bottom: calc(100% + 0.35em);
+  left: 50%;
+  padding: 0.1em 0.5em 0.1em 1.1em;
+  border: 1px solid #f6dd92;
+  translate: calc(-50% + 0.6em) 0;
+  background: #1f4fae;
+  color: #fff;
+  font-size: max(11px, 1.8cqw);
+  font-weight: 600;
+  line-height: 1.15;
+}
+.rosette svg { position: absolute; top: -0.75em; left: -1.5em; width: 2.4em; height: 3.2em; fill: #1f4fae; stroke: #f6dd92 }
+.pleats { stroke: #7fb0ff; stroke-width: 6; stroke-dasharray: 0 1; stroke-linecap: round }
+.boss { fill: #f8d559; stroke: #5c3d0e }
+.rosette + .ribbon { bottom: calc(100% + 2.3em) }
+
 .plate {
   position: relative;
   display: grid;

@@ -44,6 +44,8 @@ pub view PortraitWall() {
 
 view Framed(sitter: Contestant, spot: Spot) {
   standing = spot.standing
+  is_compromise = library.compromises.has(standing.who)
+  honor = if is_compromise { ", the compromise" } else { "" }
 
   <button
     id={limelight.button_id(standing.who)}
@@ -54,7 +56,7 @@ view Framed(sitter: Contestant, spot: Spot) {
     data-name={sitter.label()}
     style.transform="translate({spot.x}cqw, {spot.base}cqw)"
     style.width="{spot.width}cqw"
-    aria-label="Flatter {sitter.label()}, {standing.label()} with {standing.score.exact()}"
+    aria-label="Flatter {sitter.label()}, {standing.label()} with {standing.score.exact()}{honor}"
     on.click={limelight.flatter(standing.who)}
     on.focus={limelight.follow(standing.who)}
   >
@@ -66,6 +68,7 @@ view Framed(sitter: Contestant, spot: Spot) {
       <Portrait subject={library.current.subject} sitter={sitter} mood={mood_of(standing)}/>
       if standing.place == 1 { <Crown/> }
     </span>
+    if is_compromise { <Rosette/> }
     if viewing.blockers.has(standing.who) { <span class="ribbon">"In the way"</span> }
     <span class="plate">
       <span class="name">{sitter.label()}</span>
@@ -79,4 +82,15 @@ view Crown() {
     <path d="M6,26 3,8 13,16 20,4 27,16 37,8 34,26Z M6,22 H34"/>
     for (x, y) in [(3, 7), (20, 3), (37, 7)] key x { <circle cx={x} cy={y} r="2.4"/> }
   </svg>
+}
+
+view Rosette() {
+  <span class="rosette">
+    <svg viewBox="-15 -15 30 40" aria-hidden="true">
+      <path d="M-8,6 -12,23 -6,20 -2,25 0,10 2,25 6,20 12,23 8,6Z"/>
+      <circle class="pleats" r="11.5" pathLength="14"/>
+      <circle class="boss" r="6"/>
+    </svg>
+    <span>"Compromise"</span>
+  </span>
 }
