@@ -65,3 +65,21 @@ pub fn Shelf.discard(edit self, unwanted: Contest) {
   @open = max(position, 1) - 1
   @contests.remove(position)
 }
+
+// What the menu calls each contest. A repeated title gets the lowest number, from 2, that doesn't
+// make it read like any other.
+pub fn menu_labels(contests: [Contest]) -> List<Text> {
+  titles = contests.map(show => show.label())
+  var labels = List<Text>()
+  for title in titles {
+    var label = copy title, number = 1
+    while labels.has(label) or (number > 1 and titles.has(label)) {
+      number += 1
+      label = "{title} ({number})"
+    }
+
+    labels.push(label)
+  }
+
+  labels
+}

@@ -11,3 +11,18 @@ test "discarding opens the contest before, and never takes the last one" {
   for unwanted in samples.all { shelf.discard(unwanted) }
   expect shelf.contests == [samples.pets]
 }
+
+fn labels_for(titles: [Str]) -> List<Text> {
+  menu_labels(titles.map(title => Contest { ..samples.pets, title }))
+}
+
+test "repeated titles are numbered, all but the first" {
+  expect labels_for(["Pets", "Towns", "Pets", " Pets ", "Towns"])
+    == ["Pets", "Towns", "Pets (2)", "Pets (3)", "Towns (2)"]
+  expect labels_for(["", " "]) == ["Untitled contest", "Untitled contest (2)"]
+}
+
+test "a number is skipped if it's in another contest's own title" {
+  expect labels_for(["Pets", "Pets", "Pets (2)", "Pets (2)"])
+    == ["Pets", "Pets (3)", "Pets (2)", "Pets (2) (2)"]
+}

@@ -1,5 +1,8 @@
-import test_tabs { css, open_tab }
-import ../helpers { crowned, shared_address, title, weights }
+import codec
+import json
+import test_tabs { BrowserTab, css, open_tab }
+import ../helpers { crowned, friends, from_menu, open_link, party, shared_address, title, weights }
+import ../rules/balance
 
 with test_tabs
 
@@ -29,6 +32,38 @@ test "a link that's cut short is reported" {
   tab = open_tab(shared_address(open_tab("/"))[..200], browser: "friend")
   expect tab.is_visible("That link is damaged, so its contest couldn't be opened.")
   expect title(tab) == "The Royal Suitors"
+}
+
+fn menu(tab: BrowserTab) -> List<Text> {
+  tab.click("Contests")
+  items = tab.texts(css("[role=menuitemradio]"))
+  tab.press("escape")
+  items
+}
+
+test "a link with other friends opens as another contest, which is numbered in the menu alone" {
+  address = shared_address(open_link(party))
+  tab = open_tab(address, browser: "guest")
+  for _ in 0..2 {
+    expect menu(tab)
+      == ["The Royal Suitors", "Best in Show", "The Finest Town", "The Royal Suitors (2)"]
+    tab.click("Friends")
+    expect title(tab) == "The Royal Suitors" and friends(tab).size == 3
+    from_menu(tab, "The Royal Suitors")
+    expect friends(tab).is_empty()
+    tab.visit(address)
+  }
+}
+
+test "a link with nine friends, or with a friend at 0, 0, 0, is refused and changes nothing" {
+  tab = open_link(party)
+  before = tab.stored(:unsent, "contests")
+  six_more = `{"name":"Di","at":{"parts":[1,1,1]}},`.repeat(6)
+  (from, to) = each((`"friends":[`, `"friends":[` + six_more), ("[7,2,1]", "[0,0,0]"))
+  honest = json.encode(Invitation { show: party, at: balance.Balance { parts: [1, 0, 0] } })
+  tab.visit("/#{codec.base64_url(honest.replace(from, to))}")
+  expect tab.is_visible("That link is damaged, so its contest couldn't be opened.")
+  expect tab.stored(:unsent, "contests") == before and weights(tab) == List.filled(3, "33⅓%")
 }
 
 type RefusingCopier {}

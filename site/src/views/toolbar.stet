@@ -4,6 +4,7 @@ import widgets/dialog
 import widgets/menus
 import ../rules/editing
 import ../rules/samples
+import ../rules/shelf
 import ../state/library
 import ../state/rooms
 import ./sharing { ShareButton }
@@ -38,9 +39,9 @@ view ContestMenu() {
 
   <menus.Menu>
     view label() { "Contests" <Icon name={icons.chevron_down}/> }
-    for position, saved in library.contests key position {
+    for position, name in shelf.menu_labels(library.contests) key position {
       <menus.RadioItem checked={position == library.open} on.click={library.choose(position)}>
-        {saved.label()}
+        {name}
       </menus.RadioItem>
     }
     <hr/>
