@@ -1,9 +1,9 @@
 // Turns the territories into the panes of a stained-glass window.
-import math
 import ./balance { Balance }
 import ./contest
 import ./polygon { Point, Polygon }
 import ./ranking { Marks, outclasses }
+import ./signs { Lettering, Sign }
 import ./territory { has_territory }
 import ./triangle
 import ./verdict { Verdict }
@@ -143,28 +143,28 @@ pub proof fn only_winners_have_glass(asked: Size, field: [Marks]) {
   }
 }
 
-// A bead in a pane's colors, which stands clear of the crowd and has a line back to the pane.
-pub data Pin { foot: Point, head: Pane }
+// A label with the names of a pane's owners, which stands clear of the crowd and has a line back
+// to the pane.
+pub data Pin { owners: List<Size>, sign: Sign }
 
-const pin_length = 36.0
-const pin_directions = 12
+const pin_reaches = [36.0, 72.0]
 
 // A pane needs this much room around its center to be made out.
 const min_patch = 2.0
 
 // A sliver is drawn wider than it is, and so can hide a small neighbor, which then gets a pin.
-pub fn pins(shown: [Pane]) -> List<Pin> {
+pub fn pins(shown: [Pane], lettering: Lettering) -> List<Pin> {
   // Every pane that would be hidden has one pin, and no other pane has any.
-  claim result.map(pin => pin.head.owners)
+  claim result.map(pin => pin.owners)
     == range_list(0, shown.size).filter(i => is_hidden(i, shown)).map(i => shown[i].owners)
 
-  var taken = shown.map(pane => pane.shape.center()), found = List<Pin>()
+  centers = shown.map(pane => pane.shape.center())
+  var found = List<Pin>()
   for i, pane in shown {
     foot = pane.shape.center()
     if not shown[i + 1..].any(above => above.hides(foot)) { continue }
-    head = clearest_around(foot, taken)
-    taken.push(head)
-    found.push(Pin { foot, head: Pane { ..pane, shape: Polygon([head]) } })
+    sign = signs.post(foot, pin_reaches, lettering, found.map(pin => pin.sign), centers)
+    found.push(Pin { owners: pane.owners, sign })
   }
 
   found
@@ -178,17 +178,6 @@ spec fn is_hidden(i: Int, shown: [Pane]) -> Bool {
 
 fn Pane.hides(self, point: Point) -> Bool {
   @is_sliver() and @shape.distance_to(point) < @seam_width() / 2.0 + seam_rim + min_patch
-}
-
-// Of the places that a pin can reach, the one that's least crowded.
-fn clearest_around(foot: Point, taken: [Point]) -> Point {
-  places = List.filled_by(pin_directions, i => {
-    angle = math.tau * F64(i) / F64(pin_directions)
-    foot + Point { x: angle.cos(), y: angle.sin() } * pin_length
-  })
-
-  places.min_by(place => taken.sum(other => 1.0 / (1.0 + place.distance_to(other)).powi(2)))
-    else panic("a pin has some directions")
 }
 
 pub data Shard { owner: Size, shape: Polygon }

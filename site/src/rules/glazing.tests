@@ -48,8 +48,8 @@ test "a rival who outclasses someone has no glass in that verdict, if they have 
 }
 
 test "only a pane that's hidden has a pin" {
-  for sample in samples.all { expect pins(panes(sample.field())).is_empty() }
+  for sample in samples.all { expect pins(panes(sample.field()), :fine).is_empty() }
 
   field: List<Marks> = [[2, 4, 9], [6, 0, 10], [8, 3, 5], [7, 2, 7], [10, 4, 2], [0, 10, 5]]
-  expect pins(panes(field)).map(pin => pin.head.owners) == [[2]]
+  expect pins(panes(field), :fine).map(pin => pin.owners) == [[2]]
 }

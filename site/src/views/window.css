@@ -12,6 +12,10 @@
 .seam { fill: none; stroke-linecap: round; stroke-linejoin: round }
 .pin line { stroke: #fff6dd; stroke-width: 2; stroke-linecap: round }
 
+.sign { display: flex; height: 100%; font-variant-numeric: lining-nums; line-height: 1.1; white-space: nowrap }
+.sign.leftward { justify-content: end }
+.tag { overflow: hidden; padding-inline: 0.3em; border: 1px solid #fff6dd; border-bottom-width: 0.16em; background: #1a1220; color: var(--cream); font-style: italic; line-height: 1; text-overflow: ellipsis }
+
 .pane { filter: brightness(0.84); transition: filter 0.25s }
 .pane.lit { filter: brightness(1.16) saturate(1.25) }
 

@@ -3,6 +3,7 @@ import ../portraits/portrait
 import ../rules/glazing { Pane, Pin }
 import ../rules/polygon { Point, Polygon }
 import ../rules/ranking
+import ../rules/signs { Lettering, Sign }
 import ../rules/triangle
 import ../state/library
 import ../state/viewing
@@ -17,10 +18,23 @@ fn path_of(shape: Polygon) -> Text {
 
 fn color_of(who: Size) -> Literal { library.current.contestants[who].glass.color }
 
+fn lettering_for_screen() -> Lettering {
+  if Window.matches_media("(max-width: 1100px)") { :large } else { :fine }
+}
+
 pub view StainedGlass() {
   live panes = glazing.window(viewing.finding?.verdict, library.field)
   live shown = @panes.map(pane => library.field[pane.owners[0]])
+  var lettering = lettering_for_screen()
+  live pins = glazing.pins(@panes, @lettering)
   var dragging_pointer: Int? = none
+
+  task follow_screen {
+    loop {
+      await Window.wait_for(["resize"])
+      @lettering = lettering_for_screen()
+    }
+  }
 
   fn follow(event: PointerEvent) {
     if @dragging_pointer != event.id { return }
@@ -43,6 +57,7 @@ pub view StainedGlass() {
     viewBox="{origin.x} {origin.y} {extent.x} {extent.y}"
     role="img"
     aria-label="A triangle of every balance, divided among {library.current.names(@panes.flat_map(pane => pane.owners))}"
+    style.font-size="{@lettering.size}px"
     class.held={@dragging_pointer is not none}
     on.pointerdown={grab(event)}
     on.pointermove={follow(event)}
@@ -57,7 +72,7 @@ pub view StainedGlass() {
         if pane.is_sliver() { <Seam pane={pane}/> } else { <Glass pane={pane} is_lit={is_lit}/> }
       </g>
     }
-    for i, pin in glazing.pins(@panes) key i { <Callout pin={pin}/> }
+    for i, pin in @pins key i { <Callout pin={pin}/> }
     <Ring/>
   </svg>
 }
@@ -161,11 +176,31 @@ view Seam(pane: Pane) {
 }
 
 view Callout(pin: Pin) {
-  head = pin.head.shape.center()
+  (foot, joint) = (pin.sign.foot, pin.sign.joint)
 
   <g class="pin">
-    <title>{library.current.names(pin.head.owners)}</title>
-    <line x1={pin.foot.x} y1={pin.foot.y} x2={head.x} y2={head.y}/>
-    <Seam pane={pin.head}/>
+    <title>{library.current.names(pin.owners)}</title>
+    <line x1={foot.x} y1={foot.y} x2={joint.x} y2={joint.y}/>
+    <Lettered sign={pin.sign}>
+      for who in pin.owners {
+        <span class="tag" style.border-bottom-color={color_of(who)}>
+          {library.current.names([who])}
+        </span>
+      }
+    </Lettered>
   </g>
+}
+
+// This is laid out as HTML, so that the browser fits a sign to its words, or cuts them short.
+view Lettered(sign: Sign, children: view()) {
+  area = sign.area
+
+  <foreignObject
+    x={area.left}
+    y={area.top}
+    width={area.right - area.left}
+    height={area.bottom - area.top}
+  >
+    <div class="sign" class.leftward={sign.is_leftward()}>children()</div>
+  </foreignObject>
 }

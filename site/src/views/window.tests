@@ -131,9 +131,26 @@ fn coats(tab: BrowserTab) -> List<Coat> {
         reach,
       })
     }
+
+    found += tags(tab, group)
   }
 
   found
+}
+
+// A pin's label is read at its largest, as a block in the color of each contestant that it names.
+fn tags(tab: BrowserTab, group: Str) -> List<Coat> {
+  count = tab.count(css("{group} .tag"))
+  List.filled_by(count, i => {
+    [x, y, width, height] = ["x", "y", "width", "height"].map(
+      it => number(attribute_of(tab, "{group} > :last-child", it))
+    ) else panic("there are four")
+    (left, right) = (x + width * F64(i) / F64(count), x + width * F64(i + 1) / F64(count))
+    shape =
+      Polygon([left, right].flat_map(side => [y, y + height].map(it => Point { x: side, y: it })))
+    name = tab.texts(css("{group} .tag"))[i]
+    Coat { color: Glass.all[name[0] - 'A'].color, shape, reach: 0.0, is_filled: true }
+  })
 }
 
 fn Coat.paints(self, point: Point) -> Bool {
@@ -180,7 +197,7 @@ test "a speck of territory can be seen, though the speck beside it is drawn wide
   expect can_be_seen(Glass.all[4].color, drawn)
 }
 
-test "two panes that would be hidden have a pin each" {
+test "two panes that would be hidden have a pin each, which is a label and not a bead" {
   field: List<Marks> = [
     [1, 5, 10],
     [3, 9, 4],
@@ -192,9 +209,9 @@ test "two panes that would be hidden have a pin each" {
     [8, 2, 6],
   ]
   tab = open_contest(field)
-  expect tab.count(css(".pin")) == 2
+  expect tab.count(css(".pin")) == 2 and tab.count(css(".pin .seam")) == 0
   for who in [1, 4] {
-    expect tab.count(css(".pin [stroke='{Glass.all[who].color}']")) == 1
+    expect tab.count(css(".pin .tag", text: letter(who))) == 1
     expect can_be_seen(Glass.all[who].color, coats(tab))
   }
 }
@@ -250,7 +267,7 @@ test "however many panes are buried, each has a pin, and its owner can be seen" 
   tab = open_contest(field)
   drawn = coats(tab)
   for who in buried(glazing.window(none, field)) {
-    expect tab.count(css(".pin [stroke='{Glass.all[who].color}']")) == 1
+    expect tab.count(css(".pin .tag", text: letter(who))) == 1
     expect can_be_seen(Glass.all[who].color, drawn)
   }
 }
