@@ -70,9 +70,9 @@ pub fn post(
 }
 
 // Worst is to overlap another sign, and then to hide a sight. After that, a short stem is best,
-// if it rises and doesn't tangle with anything.
+// if it rises straight up and doesn't tangle with anything.
 fn Sign.drawbacks(self, others: [Sign], sights: [Point]) -> (Int, Int, F64) {
-  stem = between(@foot, @joint)
+  (stem, rise) = (between(@foot, @joint), @foot.y - @joint.y)
   tangles = others.count(other => {
     other.area.overlaps(stem) or @area.overlaps(between(other.foot, other.joint))
   }) + sights.count(sight => sight != @foot and stem.overlaps(between(sight, sight, margin: 3.0)))
@@ -80,6 +80,6 @@ fn Sign.drawbacks(self, others: [Sign], sights: [Point]) -> (Int, Int, F64) {
   (
     others.count(other => @area.overlaps(other.area)),
     sights.count(sight => @area.overlaps(between(sight, sight, margin: berth))),
-    @foot.distance_to(@joint) + 4.0 * max(@joint.y - @foot.y, 0.0) + 100.0 * F64(tangles),
+    max(rise, -5.0 * rise) + 5.0 * (@joint.x - @foot.x).abs() + 200.0 * F64(tangles),
   )
 }

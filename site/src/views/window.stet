@@ -1,5 +1,6 @@
 // The stained-glass triangle, which has every balance in the color of its winner.
 import ../portraits/portrait
+import ../rules/flags
 import ../rules/glazing { Pane, Pin }
 import ../rules/polygon { Point, Polygon }
 import ../rules/ranking
@@ -27,6 +28,8 @@ pub view StainedGlass() {
   live shown = @panes.map(pane => library.field[pane.owners[0]])
   var lettering = lettering_for_screen()
   live pins = glazing.pins(@panes, @lettering)
+  live balances = library.current.balances()
+  live planted = flags.plant(@balances, @panes, @pins, @lettering)
   var dragging_pointer: Int? = none
 
   task follow_screen {
@@ -74,6 +77,7 @@ pub view StainedGlass() {
     }
     for i, pin in @pins key i { <Callout pin={pin}/> }
     <Ring/>
+    <Flags planted={@planted}/>
   </svg>
 }
 
@@ -189,6 +193,31 @@ view Callout(pin: Pin) {
       }
     </Lettered>
   </g>
+}
+
+// The poles are all drawn first, so that none crosses a name.
+view Flags(planted: [Sign]) {
+  <g class="flags">
+    for i, sign in planted key i { <path class="casing" d={pole_of(sign)}/> }
+    for i, sign in planted key i { <path class="pole" d={pole_of(sign)}/> }
+    for position, friend in library.current.friends key position {
+      name = friend.label(position)
+      <Lettered sign={planted[position]}>
+        <span class="flag">
+          // The number tells apart names that are the same, or are cut short alike.
+          if name != "Friend {position + 1}" { <b>"{position + 1} "</b> }
+          {name}
+        </span>
+      </Lettered>
+    }
+  </g>
+}
+
+// A pole has a small cross at its foot, and runs the whole height of its flag.
+fn pole_of(sign: Sign) -> Text {
+  (top, bottom) = (sign.area.top, sign.area.bottom)
+  (near, far) = if sign.joint.y < sign.foot.y { (bottom, top) } else { (top, bottom) }
+  "M{sign.foot.x.to_fixed(1)},{sign.foot.y.to_fixed(1)} m-3,-3 l6,6 m0,-6 l-6,6 m3,-3 L{sign.joint.x},{near} V{far}"
 }
 
 // This is laid out as HTML, so that the browser fits a sign to its words, or cuts them short.
