@@ -45,7 +45,7 @@ main { display: grid; grid-template-columns: minmax(0, 5fr) minmax(0, 7fr); gap:
   .gallery { padding: 10px 12px 20px }
   main { grid-template-columns: minmax(0, 1fr); gap: 6px; margin-top: 8px }
   .weighing { display: contents }
-  .weighing > svg { max-width: max(270px, 36vh); margin: 0 auto }
+  .weighing > svg { max-width: max(270px, 36vh); margin: 0 auto max(12px, 1.6vh) }
   .weighing > .sliders { order: 1 }
 }
 

@@ -5,14 +5,19 @@
 .studs { fill: none; stroke: var(--gold); stroke-width: 5; stroke-linecap: round; stroke-dasharray: 0 14.85 }
 .corners { display: grid; grid-auto-flow: column; grid-auto-columns: minmax(0, max-content); justify-content: space-between; align-items: baseline; gap: 12px; line-height: 36px }
 .corner { overflow: hidden; padding-inline: 2px; color: var(--cream); font-style: italic; text-overflow: ellipsis; white-space: nowrap }
-.corners:has(> :only-child) { justify-content: center }
+.corners:has(> .corner:only-of-type) { grid-template-columns: minmax(0, max-content); grid-auto-columns: max-content; justify-content: center }
+
+/* Its width is steady, so that the name beside it doesn't shake during a drag. */
+.reading { display: none; min-width: 3em; color: var(--gold); font-size: 30px; font-variant-numeric: lining-nums tabular-nums; font-weight: 400; white-space: nowrap }
+.reading + .reading { text-align: end }
+@media (max-width: 860px) { .reading { display: block } }
 
 .shard { stroke: #1a1220; stroke-opacity: 0.4; stroke-width: 1.2; stroke-linejoin: round }
 .leading { stroke: #1a1220; stroke-width: 5; stroke-linejoin: round }
 .seam { fill: none; stroke-linecap: round; stroke-linejoin: round }
 .pin line { stroke: #fff6dd; stroke-width: 2; stroke-linecap: round }
 
-.pin foreignObject { pointer-events: none }
+foreignObject { pointer-events: none }
 .sign { display: flex; height: 100%; font-variant-numeric: lining-nums; line-height: 1.1; white-space: nowrap }
 .sign.leftward { justify-content: end }
 .tag { overflow: hidden; padding-inline: 0.3em; border: 1px solid #fff6dd; border-bottom-width: 0.16em; background: #1a1220; color: var(--cream); font-style: italic; line-height: 1; text-overflow: ellipsis; pointer-events: auto }

@@ -1,5 +1,6 @@
 // The stained-glass triangle, which has every balance in the color of its winner.
 import ../portraits/portrait
+import ../rules/balance { Quality }
 import ../rules/flags
 import ../rules/glazing { Pane, Pin }
 import ../rules/polygon { Point, Polygon }
@@ -102,11 +103,12 @@ view Surround() {
   </defs>
   <path class="stone" d="M250,-36 531,451 -31,451Z"/>
   <path class="studs" d="M250,-20 517.3,443 -17.3,443Z"/>
-  <Corners top="-77"><Corner name={library.current.quality(0)}/></Corners>
+  <Corners top="-77"><Corner name={library.current.quality(0)}/><Reading quality={0}/></Corners>
   <Corners top="455">
     <Corner name={library.current.quality(1)}/>
     <Corner name={library.current.quality(2)}/>
   </Corners>
+  <Corners top="485"><Reading quality={1}/><Reading quality={2}/></Corners>
 }
 
 // These are laid out as HTML, so that the browser keeps them apart however wide their letters are.
@@ -119,6 +121,11 @@ view Corners(top: Str, children: view()) {
 // A long name is set smaller, so that it seldom has to be cut short.
 view Corner(name: Str) {
   <span class="corner" style.font-size="{min(27, 520 / max(name.char_count(), 1))}px">{name}</span>
+}
+
+// A corner's weight, which shows only where the sliders are far from the glass.
+view Reading(quality: Quality) {
+  <b class="reading">"{viewing.weights.weight(quality).exact()}%"</b>
 }
 
 view Glass(pane: Pane, is_lit: Bool) {

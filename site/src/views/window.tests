@@ -1,5 +1,5 @@
 import random
-import test_tabs { BrowserTab, css, open_blank_tab, open_tab, wait }
+import test_tabs { BoundingBox, BrowserTab, css, open_blank_tab, open_tab, wait }
 import ../helpers {
   friend, friends, letter, open_contest, open_link, party, point_at, spot, weights,
 }
@@ -92,6 +92,29 @@ test "the qualities' names stay apart and in the drawing, whatever their letters
       expect not labels[1].overlaps(labels[2])
       expect labels.all(it => frame.x <= it.x and it.x + it.width <= frame.x + frame.width)
     }
+  }
+}
+
+test "on a phone, each weight can be read beside its corner during a drag" {
+  set_time_limit(120s)
+  long = "W".repeat(32)
+  tab = open_link(each(party, Contest { ..party, qualities: [long, long, long] }))
+  expect not tab.is_visible(css(".reading"))
+  tab.resize(390, 700)
+  point_at(tab, 10.0, 10.0)
+  tab.pointer_down()
+  point_at(tab, 50.0, 20.0)
+  expect tab.texts(css(".reading")) == ["50%", "30%", "20%"]
+  names = tab.bounding_boxes(css(".corner"))
+  for quality, box in tab.bounding_boxes(css(".reading")) {
+    name = names[quality]
+    expect 0.0 <= box.x and box.x + box.width <= 390.0 and box.height > 12.0
+    expect 0.0 <= box.y and box.y + box.height <= tab.bounding_box(css(".exhibit")).y
+    expect box.overlaps(BoundingBox {
+      ..name,
+      width: name.width + 10.0,
+      height: name.height + 10.0,
+    })
   }
 }
 
