@@ -1,11 +1,12 @@
 // Arranges the portraits on the wall. Every length is a percentage of the wall's width.
 import ./ranking { Standing }
 
-// `plate` is the room for a name under each frame, and `row` is the average height of a row's
-// frames.
-pub table Wall | per_row: Int | headroom: F64 | row: F64 | plate: F64 {
-  wide         | 6            | 6.0           | 23.5     | 7.2
-  narrow       | 4            | 8.0           | 27.0     | 11.0
+// `plate` is the room under each frame for a name of two lines, and `name` is the width that a spot
+// has for one, if its row allows. `row` is the average height of a row's frames, unless together
+// they would pass `frames`, which keeps the tallest wide wall on a laptop's screen.
+pub table Wall | per_row: Int | headroom: F64 | row: F64 | frames: F64 | plate: F64 | name: F64 {
+  wide         | 6            | 6.0           | 23.5     | 55.0        | 9.6        | 20.0
+  narrow       | 4            | 8.0           | 27.0     | 108.0       | 14.2       | 34.0
 }
 
 const podium_size = 3
@@ -26,14 +27,14 @@ pub fn hang(standings: [Standing], wall: Wall) -> Hanging {
 
   rows = in_rows(standings, wall)
   sizes = rows.map(row => row.map(standing => swell(standing, standings[0])))
-  frames_height = wall.row * max(F64(rows.size), 1.7)
+  frames_height = min(wall.row * max(F64(rows.size), 1.7), wall.frames)
   scale = largest_scale(sizes, frames_height)
   slack = (frames_height - scale * sizes.sum(row => height_of(row))) / F64(rows.size)
 
   var spots = List<Spot>(), top = wall.headroom
   for i, row in rows {
     base = top + slack / 2.0 + scale * height_of(sizes[i])
-    spots += spaced_out(row, sizes[i].map(size => scale * size), base)
+    spots += spaced_out(row, sizes[i].map(size => scale * size), base, wall)
     top = base + slack / 2.0 + wall.plate
   }
 
@@ -77,11 +78,14 @@ fn largest_scale(sizes: [List<F64>], frames_height: F64) -> F64 {
   scale
 }
 
-fn spaced_out(row: [Standing], frames: [F64], base: F64) -> List<Spot> {
-  gap = min(max_gap, (usable_width - frames.sum()) / F64(row.size))
-  var spots = List<Spot>(), left = (100.0 - frames.sum() - gap * F64(row.size)) / 2.0
+// Each frame has the least gap around it, and an equal part of whatever more it would like.
+fn spaced_out(row: [Standing], frames: [F64], base: F64, wall: Wall) -> List<Spot> {
+  least = frames.sum() + min_gap * F64(row.size)
+  wishes = frames.map(frame => max(max_gap, wall.name - frame) - min_gap)
+  part = min(1.0, (usable_width - least) / wishes.sum())
+  var spots = List<Spot>(), left = (100.0 - least - part * wishes.sum()) / 2.0
   for i, standing in row {
-    width = frames[i] + gap
+    width = frames[i] + min_gap + part * wishes[i]
     spots.push(Spot { standing, x: left + width / 2.0, base, width, frame: frames[i] })
     left += width
   }

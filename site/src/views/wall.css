@@ -117,12 +117,12 @@
   background: #1a0a10b0;
   color: var(--cream);
   font-size: max(11px, 1.8cqw);
-  line-height: 1.15;
+  line-height: 1.1;
   text-align: center;
 }
 .first .plate { background: linear-gradient(#f6dd92, #d2a548); color: #2b1a08 }
 
-.name { overflow: hidden; font-weight: 600; text-overflow: ellipsis; white-space: nowrap }
+.name { display: -webkit-box; overflow: hidden; -webkit-box-orient: vertical; -webkit-line-clamp: 2; font-weight: 600; overflow-wrap: anywhere }
 .standing { font-variant-numeric: lining-nums tabular-nums; font-weight: 400 }
 
 @media (prefers-reduced-motion: reduce) {
