@@ -1,12 +1,12 @@
 // Arranges the portraits on the wall. Every length is a percentage of the wall's width.
 import ./ranking { Standing }
 
-// `plate` is the room under each frame for a name of two lines, and `name` is the width that a spot
-// has for one, if its row allows. `row` is the average height of a row's frames, unless together
-// they would pass `frames`, which keeps the tallest wide wall on a laptop's screen.
+// `plate` is the room under each frame for a name of two lines, and `name` is the least width of
+// a spot, unless its row is too full. `row` is the average height of a row's frames, unless
+// together they would pass `frames`, which keeps the tallest wide wall on a laptop's screen.
 pub table Wall | per_row: Int | headroom: F64 | row: F64 | frames: F64 | plate: F64 | name: F64 {
-  wide         | 6            | 6.0           | 23.5     | 55.0        | 9.6        | 20.0
-  narrow       | 4            | 8.0           | 27.0     | 108.0       | 14.2       | 34.0
+  wide         | 6            | 6.0           | 23.5     | 55.0        | 9.6        | 14.0
+  narrow       | 4            | 8.0           | 27.0     | 108.0       | 14.2       | 28.0
 }
 
 const podium_size = 3
@@ -28,7 +28,7 @@ pub fn hang(standings: [Standing], wall: Wall) -> Hanging {
   rows = in_rows(standings, wall)
   sizes = rows.map(row => row.map(standing => swell(standing, standings[0])))
   frames_height = min(wall.row * max(F64(rows.size), 1.7), wall.frames)
-  scale = largest_scale(sizes, frames_height)
+  scale = largest_scale(sizes, frames_height, wall)
   slack = (frames_height - scale * sizes.sum(row => height_of(row))) / F64(rows.size)
 
   var spots = List<Spot>(), top = wall.headroom
@@ -69,23 +69,28 @@ fn in_rows(standings: [Standing], wall: Wall) -> List<List<Standing>> {
 
 fn height_of(sizes: [F64]) -> F64 { height_per_width * (sizes.max() else 0.0) }
 
-fn largest_scale(sizes: [List<F64>], frames_height: F64) -> F64 {
+fn least_width(count: Size, wall: Wall) -> F64 { min(wall.name, usable_width / F64(count)) }
+
+fn largest_scale(sizes: [List<F64>], frames_height: F64, wall: Wall) -> F64 {
   var scale = frames_height / sizes.sum(row => height_of(row))
   for row in sizes {
-    scale = min(scale, (usable_width - min_gap * F64(row.size)) / row.sum())
+    // However many of the smallest frames have spots of the least width, the rest have to fit.
+    ascending = row.sorted()
+    for small in 0..row.size {
+      room = usable_width - least_width(row.size, wall) * F64(small)
+      scale = min(scale, (room - min_gap * F64(row.size - small)) / ascending[small..].sum())
+    }
   }
 
   scale
 }
 
-// Each frame has the least gap around it, and an equal part of whatever more it would like.
 fn spaced_out(row: [Standing], frames: [F64], base: F64, wall: Wall) -> List<Spot> {
-  least = frames.sum() + min_gap * F64(row.size)
-  wishes = frames.map(frame => max(max_gap, wall.name - frame) - min_gap)
-  part = min(1.0, (usable_width - least) / wishes.sum())
-  var spots = List<Spot>(), left = (100.0 - least - part * wishes.sum()) / 2.0
+  needs = frames.map(frame => max(frame + min_gap, least_width(row.size, wall)))
+  spare = min(max_gap - min_gap, (usable_width - needs.sum()) / F64(row.size))
+  var spots = List<Spot>(), left = (100.0 - needs.sum() - spare * F64(row.size)) / 2.0
   for i, standing in row {
-    width = frames[i] + min_gap + part * wishes[i]
+    width = needs[i] + spare
     spots.push(Spot { standing, x: left + width / 2.0, base, width, frame: frames[i] })
     left += width
   }

@@ -27,3 +27,10 @@ test "portraits stay on the wall, apart, and sized by score" (
     }
   }
 }
+
+test "on a phone, each of twelve spots has room for a long name, at any balance" (
+  field: [Marks; 12],
+  at: Balance,
+) {
+  expect hang(ranking.standings(field, at), :narrow).spots.all(spot => spot.width > 27.9)
+}
