@@ -73,7 +73,12 @@ pub fn friends(tab: BrowserTab) -> List<Text> {
   List.filled_by(tab.count(css(".friend")), i => {
     row = ".friend:nth-child({i + 1})"
     typed = tab.value(css("{row} input"))
-    name = if typed.is_empty() { tab.attribute(css("{row} input"), "placeholder") else "" } else { typed }
+    name = if typed.is_empty() {
+      tab.attribute(css("{row} input"), "placeholder") else ""
+    } else {
+      typed
+    }
+
     "{name}: {tab.texts(css("{row} .percent")).join(" ")}: {tab.texts(css("{row} .favorites")).join("|")}"
   })
 }

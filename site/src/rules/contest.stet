@@ -72,7 +72,11 @@ pub fn Contest.field(self) -> List<Marks> {
   @contestants.map(contestant => contestant.marks)
 }
 
-pub fn Contest.balances(self) -> List<Balance> { @friends.map(friend => friend.at) }
+pub fn Contest.balances(self) -> List<Balance> {
+  claim result.size == @friends.size and every i, friend in @friends { result[i] == friend.at }
+
+  @friends.map(friend => friend.at)
+}
 
 // Lists some contestants in a sentence, as in "Ada, Bo and Cy".
 pub fn Contest.names(self, which: [Size]) -> Text {

@@ -13,3 +13,6 @@ pub fn Invitation.packed(self) -> Text { codec.base64_url(json.encode(self)) }
 pub fn unpack(text: Str) -> Invitation? {
   json.try_decode<Invitation>(try (try codec.from_base64(text)).utf8())
 }
+
+// Sharing changes nothing in a contest, and so moves and rounds no friend's balance.
+pub proof fn a_link_holds_its_contest(sent: Invitation) { claim unpack(sent.packed()) == sent }

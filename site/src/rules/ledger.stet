@@ -75,6 +75,9 @@ pub fn concessions(show: Contest) -> List<Concession> {
     who: placing.who,
     name: show.contestants[placing.who].label(),
     place: ranking.place_label(placing.place, placing.is_tied),
-    amounts: placing.amounts.map(it => Amount { text: it.exact(), is_largest: placing.is_largest(it) }),
+    amounts: placing.amounts.map(it => Amount {
+      text: it.exact(),
+      is_largest: placing.is_largest(it),
+    }),
   })
 }

@@ -112,6 +112,11 @@ pub fn settlement(show: Contest) -> Text? {
   best = try compromise.placings(show.field(), show.balances()).first()
   names = show.names(compromise.chosen(show.field(), show.balances()))
   who = if best.is_tied { "a tie between {names}" } else { names }
-  most = if best.largest().numerator == 0 { "anything" } else { "more than {best.largest().exact()}" }
+  most = if best.largest().numerator == 0 {
+    "anything"
+  } else {
+    "more than {best.largest().exact()}"
+  }
+
   "The compromise is {who}. Nobody gives up {most}."
 }

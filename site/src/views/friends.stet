@@ -33,7 +33,9 @@ pub view FriendsRoom() {
         }
       </ol>
     }
-    if @friends.size == 1 { <p class="hint">"Add another friend to find the compromise."</p> }
+    if @friends.size == 1 {
+      <p class="hint">"Add another friend to find the compromise."</p>
+    }
     if @friends.size == max_friends {
       <p class="hint">"A contest has room for {max_friends} friends."</p>
     }
