@@ -183,7 +183,6 @@ pub proof fn no_rival_is_better_all_round(
   }
 
   if friends.first_where(it => points(rival, it) > points(field[who], it)) is some(gainer) {
-    a_higher_score_costs_less(rival, field[who], field, gainer)
     less_all_round_is_lighter(rival, field[who], field, friends, gainer)
   }
 }

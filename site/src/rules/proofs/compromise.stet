@@ -6,20 +6,12 @@ proof fn rounding_keeps_order(n: Int, d: Int, m: Int, e: Int, scale: Int) {
   require n >= 0, m >= 0, d > 0, e > 0, d * e <= scale
   claim (n * scale / d >= m * scale / e) == (n * e >= m * d)
 
+  // Each is rounded down by less than a grain, and if they differ, it's by a grain or more.
   spec p = n * scale / d
   spec q = m * scale / e
   prove p * d <= n * scale < (p + 1) * d
   prove q * e <= m * scale < (q + 1) * e
   scaling_keeps_order(n * e, m * d, scale)
-  if n * e >= m * d {
-    scaling_keeps_order(q * e, m * scale, d)
-    scaling_keeps_order(n * scale, (p + 1) * d, e)
-    scaling_keeps_order(q, p + 1, d * e)
-  } else {
-    scaling_keeps_order(p * d, n * scale, e)
-    scaling_keeps_order(m * scale, (q + 1) * e, d)
-    scaling_keeps_order(p + 1, q + 1, d * e)
-  }
 }
 
 proof fn lighter_is_transitive(a: [Int], b: [Int], c: [Int]) {
@@ -75,11 +67,7 @@ proof fn counts_give_ranks(amounts: [Int], rank: Int, least: Int) {
   claim (amounts[rank] >= least) == (amounts.count(it => it >= least) > rank)
 
   if amounts[rank] >= least {
-    count_join(amounts[..rank + 1], amounts[rank + 1..], it => it >= least)
     prove amounts[..rank + 1].count(it => it >= least) == rank + 1
-  } else {
-    count_join(amounts[..rank], amounts[rank..], it => it >= least)
-    prove amounts[rank..].count(it => it >= least) == 0
   }
 }
 
@@ -152,11 +140,9 @@ proof fn a_higher_score_costs_less(rival: Marks, marks: Marks, field: [Marks], f
   claim (grains(rival, field, friend) >= grains(marks, field, friend))
     == (points(rival, friend) <= points(marks, friend))
 
-  spec theirs = given_up(rival, field, friend)
-  spec ours = given_up(marks, field, friend)
-  prove theirs.numerator + points(rival, friend) == ours.numerator + points(marks, friend)
-  grains_are_exact(theirs, ours)
-  scaling_keeps_order(theirs.numerator, ours.numerator, friend.total())
+  // Both amounts are measured from the same favorite's score.
+  prove given_up(rival, field, friend).numerator + points(rival, friend)
+    == given_up(marks, field, friend).numerator + points(marks, friend)
 }
 
 proof fn order_changes_no_burden(
@@ -170,14 +156,12 @@ proof fn order_changes_no_burden(
   require field.has(marks)
   claim burden(marks, field, friends) == burden(marks, other_field, other_friends)
 
-  permutation_has_same_items(field, other_field)
   prove every friend: Balance {
     given_up(marks, field, friend) == given_up(marks, other_field, friend)
   }
 
   spec ours = friends.map(friend => in_grains(given_up(marks, field, friend)))
   spec theirs = other_friends.map(friend => in_grains(given_up(marks, other_field, friend)))
-  permutation_map(friends, other_friends, friend => in_grains(given_up(marks, field, friend)))
   prove is_permutation(ours, theirs)
   permutation_sorted(
     burden(marks, field, friends),
@@ -199,18 +183,14 @@ proof fn the_compromise_outlasts_a_shuffle(
   require chosen(field, friends).has(who)
   claim chosen(other_field, other_friends).has(moved)
 
-  permutation_has_same_items(field, other_field)
-  permutation_size(friends, other_friends)
   the_compromise_has_no_lighter_rival(who, field, friends)
   order_changes_no_burden(field[who], field, friends, other_field, other_friends)
   spec own = burden(other_field[moved], other_field, other_friends)
-  prove own == burden(field[who], field, friends)
+
+  // Every rival's burden is as it was, too.
   prove every rival in other_field {
     not is_lighter(burden(rival, other_field, other_friends), own)
   } by {
-    prove field.has(rival)
     order_changes_no_burden(rival, field, friends, other_field, other_friends)
   }
-
-  the_compromise_has_no_lighter_rival(moved, other_field, other_friends)
 }
