@@ -24,5 +24,7 @@ ol { display: grid; grid-template-columns: minmax(0, 1fr); gap: 6px; margin: 0; 
 @media (max-width: 600px) {
   .friend { grid-template-columns: auto minmax(0, 1fr) }
   .actions { grid-area: auto / 2 }
+  .row { --gap: 4px }
+  .row :global(button) { padding-inline: 8px }
   .choice { flex-basis: 100% }
 }

@@ -92,12 +92,12 @@
   position: absolute;
   bottom: calc(100% + 0.35em);
   left: 50%;
-  padding: 0.1em 0.5em 0.1em 1.1em;
+  padding: 0.1em 0.4em 0.1em 1em;
   border: 1px solid #f6dd92;
   translate: calc(-50% + 0.6em) 0;
   background: #1f4fae;
   color: #fff;
-  font-size: max(11px, 1.8cqw);
+  font-size: max(10px, 1.8cqw);
   font-weight: 600;
   line-height: 1.15;
 }
