@@ -43,11 +43,14 @@ A contest has up to 8 friends, each with a name and an exact balance. They're pa
 
 What a friend **gives up** for a contestant is their favorite's score less that contestant's, both at that friend's balance. With two or more friends, the **compromise** is the contestant whose largest amount given up is smallest. Those who are level are compared by their second largest amounts, then their third, and so on, and any who are still level are tied. The compromise needn't have territory. The crown, the ranking, the glass and verdicts take no notice of friends.
 
-These must always hold:
+| Rule | Proved | Only tested |
+|-|-|-|
+| The compromise is ranked by exact amounts. | Each amount is a favorite's score less the contestant's, and amounts are compared with no error, however fine the balances. Everyone is placed once, in order, by their amounts from the largest down, and is marked as tied just when another has the same ones. With two or more friends, the compromise is just those in first place, and there's always one. With fewer, there's none. A friend's favorites are just those who are first or level at their balance. | The sentences, the order of names in a tie, the table and which amounts stand out in it, the rosettes and each friend's row. |
+| For any rival, some friend gives up at least as much as anyone does for the compromise. No rival scores as high for every friend, and higher for one. | Both, for everyone who is tied for the compromise. | |
+| Neither the order of friends or contestants nor the present balance changes who the compromise is. | Any reordering of either leaves the same compromise. | That the page works it out from the marks and the friends' balances alone. |
+| Dragging, gliding, editing marks, saving and sharing never move or round a friend's balance. | Only an edit to the friends changes them. Adding or taking keeps exactly the balance that it's given, and moves nobody else. A link reads back as the very contest that it was made from. | Dragging, gliding, saving, Undo and Redo, which balance the buttons hand over, and the flags. |
 
-- For any rival, some friend gives up at least as much as anyone does for the compromise. No rival scores as high for every friend, and higher for one.
-- Neither the order of friends or contestants nor the present balance changes who the compromise is.
-- Dragging, gliding, editing marks, saving and sharing never move or round a friend's balance.
+That a contest has at most 8 friends, each at a possible balance, is checked at run time, whenever one is loaded or opened from a link.
 
 ## What the brief left open
 
@@ -60,8 +63,11 @@ These must always hold:
 - A verdict sticks to the foot of the screen, and takes at most half of it. While one is open, the page scrolls as little as it can to keep it off the portrait and plate that were just clicked or took the focus, on the wall or in Scores. It follows that portrait through a glide, unless the visitor scrolls. If both can't fit, the top of the portrait goes off the screen.
 - When another contest is opened, by any means, a glide stops where it is and the verdict closes for good. Another tab's edit to the open contest does the same. A link sets its own balance.
 - The size of a territory is the one figure that's rounded. A very thin one is drawn wider than it is, so that it can be seen. If that would hide a small neighbor, the neighbor gets a pin: a label with its owner's name, and a line back to it.
-- During a glide, adding a friend or taking a balance uses the glide's destination.
-- A link whose friends differ from yours opens as another contest. The Contests menu numbers repeated titles, as in "Pets (2)".
+- During a glide, adding a friend or taking a balance uses the glide's destination. A friend's balance is kept in its lowest terms, so taking the one that they already have is nothing to undo.
+- A flag has its friend's number and name, and a long name is cut short. The cross at the foot of its pole is the balance. The flag itself goes wherever it hides no other flag, pin or small pane, so it may shift when those do.
+- The Friends tab has no placard, since it has no portraits to click. Its table keeps the compromise's order, with ties in the contest's order, and can't be sorted. Every amount that's level for a row's largest stands out.
+- A link whose friends differ from yours, even in their names or order, opens as another contest. The Contests menu numbers repeated titles, as in "Pets (2)", and skips a number that another contest has in its own title.
+- The weights are beside the corners whenever the page is in one column, which is up to 860 pixels wide.
 - Contests are saved in the browser, and all of its tabs show the same one. A link holds its whole contest, so nothing is sent to a server. A change is refused, with a message, if another tab has just changed or deleted its contest. A browser has no lock on its storage, so if two tabs save within a few milliseconds, one change may be lost.
 - Contests outlast a crash of the browser, and come back a moment after the page next opens. If that's by a link, they may take the place of the link's contest, and the link then has to be opened again. The balance isn't saved.
 - If the saved contests can't be read, a message says so until it's dismissed, and the page opens with the samples, or with what an earlier version of it saved. The text is set aside in the browser at the next save, and until then each reload shows the message. Nothing offers it back. A page that's already open keeps the contests that it has.
@@ -69,6 +75,6 @@ These must always hold:
 
 ## The code
 
-In site/src, rules/ has the plain functions and their claims, state/ has the vars, views/ has the page, and portraits/ has the paintings. Begin with rules/balance.stet, ranking.stet, territory.stet and verdict.stet. The longer proofs are in rules/proofs/, where fences.stet has the geometry that shows why the searches for corners and for blends miss nothing.
+In site/src, rules/ has the plain functions and their claims, state/ has the vars, views/ has the page, and portraits/ has the paintings. Begin with rules/balance.stet, ranking.stet, territory.stet, verdict.stet and compromise.stet. The longer proofs are in rules/proofs/, where fences.stet has the geometry that shows why the searches for corners and for blends miss nothing.
 
 The page uses Stet's look, icons, tabs, menus, dialog, toasts, data_table and undo. It leaves out tooltips, since nearly every control has words on it, and a pane's name is an SVG title. The editor is a form of cards and not data_table's grid, so that a mark can be slid while the glass changes.
