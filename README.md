@@ -5,6 +5,7 @@ Anyone can be the best, if you weigh things just so. Well, almost anyone.
 Give some suitors, pets or towns marks for three qualities. A stained-glass triangle then shows every way of weighting those qualities, in the color of whoever would win.
 
 - **Drag across the glass,** or use the sliders. The portraits swell, change places and pull faces.
+- **In fives** keeps drags, sliders and offers to multiples of 5%.
 - **Click a portrait** to glide to a balance that flatters it. If there's none, you see the rivals in the way, why one of them is always ahead, and what mark would change that.
 - **Scores** has the figures, and **Edit** changes the names, marks and pictures.
 - **Friends** keeps each friend's balance, flags it on the glass, and finds the compromise, who wears a rosette on the wall.
@@ -52,11 +53,24 @@ What a friend **gives up** for a contestant is their favorite's score less that 
 
 That a contest has at most 8 friends, each at a possible balance, is checked at run time, whenever one is loaded or opened from a link.
 
+## In fives
+
+A balance is **round** if all three weights are multiples of 5%. The **nearest** is the closest on the glass. Of equally close ones, it's the one with most for the first quality, and then for the second.
+
+Ticking "In fives" moves the balance to the nearest round one, as a drag there would, and clearing it moves nothing. Neither changes a contest, a pane, a friend's balance or the compromise. The browser remembers the box for all contests. It isn't in links, and Undo ignores it. While it's ticked:
+
+- A drag goes to the round balance nearest the pointer.
+- A slider stops at multiples of 5%. The other two weights share the rest in fives, as near as they can to their proportion, and the earlier quality gets more if that's level.
+- A click on a portrait takes its usual offer to the nearest round balance.
+- "Weigh them evenly", "Show", opening the page and opening a link still give their exact balances.
+
+**An offer is never rounded into a loss, or into a tie that could be avoided.** The nearest round balance can be on a rival's glass, or on the border, and there the older rules for offers outrank rounding. The offer is then the nearest round balance that does as well as the usual one. If there's none, it's the usual offer, and the placard says why it isn't in fives.
+
 ## What the brief left open
 
 - A mark is a whole number from 0 to 10. A contest has from 1 to 12 contestants.
 - "Beaten on all three" means strictly. Someone who matches the best mark for one quality is level in that corner, and gets a bead there. Those with the same marks share a pane.
-- Drags and sliders move in whole percentages. An offer has no tie that could be avoided. It's in whole percentages too, if any of those has no such tie, and is then the one of them nearest the middle of the territory. So a win outright in awkward fractions is preferred to a tie in whole percentages.
+- With "In fives" clear, drags and sliders move in whole percentages. An offer has no tie that could be avoided. It's in whole percentages too, if any of those has no such tie, and is then the one of them nearest the middle of the territory. So a win outright in awkward fractions is preferred to a tie in whole percentages.
 - When the offer is a tie, the placard says that it's the best the contestant can do. If their territory is a line or a point, it adds that this is why their glass is a thread or a bead.
 - If any rivals beat someone on all three qualities, they're all named. Otherwise the page names two or three rivals who shut them out together. Each of those has territory, and no smaller group of rivals with territory would do. Another group of the same size might, and so might a smaller one that has someone with no territory in it.
 - While a verdict about a blend is open, the glass is divided among just the rivals that it names. Those who beat someone on all three qualities are named on the wall and the placard alone, since they may have no territory themselves.
@@ -66,6 +80,7 @@ That a contest has at most 8 friends, each at a possible balance, is checked at 
 - During a glide, adding a friend or taking a balance uses the glide's destination. A friend's balance is kept in its lowest terms, so taking the one that they already have is nothing to undo.
 - A flag has its friend's number and name, and a long name is cut short. The cross at the foot of its pole is the balance. The flag itself goes wherever it hides no other flag, pin or small pane, so it may shift when those do.
 - The Friends tab has no placard, since it has no portraits to click. Its table keeps the compromise's order, with ties in the contest's order, and can't be sorted. Every amount that's level for a row's largest stands out.
+- The sentences that name the compromise are above the friends' rows, and its table is below them. "Show" scrolls as little as it can to bring the whole glass into view, on a screen of any size.
 - A link whose friends differ from yours, even in their names or order, opens as another contest. The Contests menu numbers repeated titles, as in "Pets (2)", and skips a number that another contest has in its own title.
 - The weights are beside the corners whenever the page is in one column, which is up to 860 pixels wide.
 - Contests are saved in the browser, and all of its tabs show the same one. A link holds its whole contest, so nothing is sent to a server. A change is refused, with a message, if another tab has just changed or deleted its contest. A browser has no lock on its storage, so if two tabs save within a few milliseconds, one change may be lost.
