@@ -16,6 +16,19 @@ pub fn point_at(tab: BrowserTab, top: F64, right: F64) {
   tab.point_at(css(".window"), x, y)
 }
 
+pub fn drag_to(tab: BrowserTab, top: F64, right: F64) {
+  point_at(tab, top, right)
+  tab.pointer_down()
+  tab.pointer_up()
+}
+
+pub fn open_in_fives() -> BrowserTab {
+  tab = open_tab("/")
+  tab.set_frame_rate(5)
+  tab.click("In fives")
+  tab
+}
+
 pub fn sitter(name: Str, part: Str = "") -> Text { css(".sitter[data-name='{name}'] {part}") }
 
 pub fn standing(tab: BrowserTab, name: Str) -> Text {

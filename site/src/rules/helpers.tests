@@ -1,4 +1,5 @@
 // What the tests of the rules share.
+import ./balance { Balance }
 import ./polygon { Point, Polygon }
 
 pub fn covers(shape: Polygon, point: Point) -> Bool {
@@ -7,4 +8,8 @@ pub fn covers(shape: Polygon, point: Point) -> Bool {
   } else {
     from.distance_to(point) + point.distance_to(to) < from.distance_to(to) + 1e-9
   })
+}
+
+pub fn percentages(at: Balance) -> Text {
+  [0, 1, 2].map(quality => at.weight(quality).exact()).join(", ")
 }

@@ -1,4 +1,4 @@
-import ./helpers { covers }
+import ./helpers { covers, percentages }
 import ./ranking { Marks }
 import ./territory
 
@@ -13,6 +13,29 @@ test "a point outside the triangle is brought to its edge" {
   expect balance_at(Point { x: 0.0, y: -50.0 }).parts == [100, 0, 0]
   expect balance_at(Point { x: 900.0, y: 216.5 }).parts == [50, 0, 50]
   expect balance_at(Point { x: 100.0, y: 900.0 }).parts == [0, 80, 20]
+}
+
+test "a point goes to the same round balance as the balance that's drawn there" {
+  for at in balance.all_with_total(120) {
+    expect round_balance_at(position(at)) == fives.nearest(at)
+  }
+}
+
+test "a point isn't rounded to whole percentages on its way to fives" {
+  point = position(Balance { parts: [416, 464, 120] })
+  expect percentages(fives.nearest(balance_at(point))) == "45, 45, 10"
+  expect percentages(round_balance_at(point)) == "40, 45, 15"
+}
+
+test "no round balance is drawn nearer a point than its own, on the glass or off it" {
+  drawn = balance.all_with_total(20).map(position)
+  for x in -700..1200 by 37 {
+    for y in -700..1200 by 41 {
+      point = Point { x: F64(x), y: F64(y) }
+      distance = position(round_balance_at(point)).distance_to(point)
+      expect drawn.all(other => other.distance_to(point) > distance - 0.01)
+    }
+  }
 }
 
 test "the territories' shares make up the whole triangle, if twins count once" (field: [Marks; 9]) {

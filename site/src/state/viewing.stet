@@ -1,6 +1,9 @@
 // The balance that the visitor is looking at, and the portrait that they've asked about.
+import storage
 import ../rules/balance { Balance, Percent, Quality }
 import ../rules/contest { Contest }
+import ../rules/fives
+import ../rules/polygon { Point }
 import ../rules/ranking
 import ../rules/triangle
 import ../rules/verdict { Verdict, judge }
@@ -11,6 +14,10 @@ const glide_ms = 900.0
 pub var weights = balance.even
 
 pub live standings = ranking.standings(library.field, @weights)
+
+// This is saved apart from the contests, so it's in no link and no history.
+live fives_choice = storage.slot("in-fives", false)
+pub live is_in_fives = @fives_choice.value
 
 // The slider that moved last, and the balance from before it did. Working from that balance keeps
 // the other two weights in proportion, even after they've been squeezed to nothing.
@@ -35,6 +42,15 @@ pub fn move_to(target: Balance) {
   if @latest?.verdict is some(:flattered(_)) { @latest = none }
   @sliding = none
   @weights = target
+}
+
+pub fn weigh_in_fives(is_wanted: Bool) {
+  @fives_choice.set(is_wanted)
+  if is_wanted { move_to(fives.nearest(@weights)) }
+}
+
+pub fn drag_to(point: Point) {
+  move_to(if @is_in_fives { triangle.round_balance_at(point) } else { triangle.balance_at(point) })
 }
 
 pub fn slide(quality: Quality, percent: Percent) {

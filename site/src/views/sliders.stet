@@ -8,7 +8,17 @@ pub view Sliders() {
     for quality in 0..3 { <Slider quality={quality}/> }
     <footer>
       <span class="muted">"The weights always add up to 100%."</span>
-      <button class="link" on.click={viewing.move_to(balance.even)}>"Weigh them evenly"</button>
+      <div class="row">
+        <label>
+          <input
+            type="checkbox"
+            checked={viewing.is_in_fives}
+            on.change={viewing.weigh_in_fives(checked)}
+          />
+          "In fives"
+        </label>
+        <button class="link" on.click={viewing.move_to(balance.even)}>"Weigh them evenly"</button>
+      </div>
     </footer>
   </div>
 }

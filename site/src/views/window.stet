@@ -43,7 +43,7 @@ pub view StainedGlass() {
   fn follow(event: PointerEvent) {
     if @dragging_pointer != event.id { return }
     point = origin + Point { x: event.x, y: event.y } * (extent.x / event.width)
-    viewing.move_to(triangle.balance_at(point))
+    viewing.drag_to(point)
   }
 
   fn grab(event: PointerEvent) {

@@ -1,7 +1,8 @@
 import random
 import test_tabs { BoundingBox, BrowserTab, css, open_blank_tab, open_tab, wait }
 import ../helpers {
-  friend, friends, letter, open_contest, open_link, party, point_at, spot, weights,
+  drag_to, friend, friends, letter, open_contest, open_in_fives, open_link, party, point_at, spot,
+  weights,
 }
 import ../rules/contest { Contest, Glass }
 import ../rules/territory
@@ -45,6 +46,21 @@ test "the balance follows a drag, even past the edge, and stays where it's let g
   tab.pointer_up()
   point_at(tab, 10.0, 10.0)
   expect weights(tab) == ["40%", "0%", "60%"]
+}
+
+test "a drag goes to the nearest round balance only while the box is ticked" {
+  tab = open_in_fives()
+  drag_to(tab, 68.0, 11.0)
+  expect weights(tab) == ["70%", "20%", "10%"]
+  point_at(tab, 43.0, 21.0)
+  tab.pointer_down()
+  expect weights(tab) == ["45%", "35%", "20%"]
+  point_at(tab, 112.0, -6.0)
+  tab.pointer_up()
+  expect weights(tab) == ["100%", "0%", "0%"]
+  tab.click("In fives")
+  drag_to(tab, 68.0, 11.0)
+  expect weights(tab) == ["68%", "21%", "11%"]
 }
 
 test "the latest finger has the ring, and a canceled touch lets it go" {

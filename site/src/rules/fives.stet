@@ -1,0 +1,44 @@
+// Round balances, whose weights are all multiples of 5%.
+import ./balance { Balance, max_total, whole }
+
+pub const step = 5
+
+// The balances that are made here count their parts in steps, so those add up to this.
+const steps = whole / step
+
+pub fn is_round(at: Balance) -> Bool {
+  claim result == every q in 0..3 { at.weight(q).numerator % (5 * at.weight(q).denominator) == 0 }
+
+  at.parts.all(part => whole * part % (step * at.total()) == 0)
+}
+
+// This is as far as a distance can be squared inside an Int.
+pub const max_reach = 60_000_000
+
+pub type Reach = Int where -max_reach <= it <= max_reach
+
+// A place to get near. It's like a balance, but may be off the glass, where a part is negative.
+pub data Aim { parts: [Reach; 3], total: Int } where 0 < total <= max_total
+
+fn aim_at(at: Balance) -> Aim {
+  Aim { parts: [at.parts[0], at.parts[1], at.parts[2]], total: at.total() }
+}
+
+// The triangle is equilateral, so the square of a distance on it is in proportion to the sum of the
+// squared differences in weight. Whole numbers keep equal distances equal.
+fn remoteness(aim: Aim, round: Balance) -> Int {
+  a = steps * aim.parts[0] - aim.total * round.parts[0]
+  b = steps * aim.parts[1] - aim.total * round.parts[1]
+  c = steps * aim.parts[2] - aim.total * round.parts[2]
+  a * a + b * b + c * c
+}
+
+fn closest(aim: Aim, choices: [Balance]) -> Balance? {
+  choices.min_by(round => (remoteness(aim, round), -round.parts[0], -round.parts[1]))
+}
+
+pub fn Aim.nearest(self) -> Balance {
+  closest(self, balance.all_with_total(steps)) else panic("there are round balances")
+}
+
+pub fn nearest(at: Balance) -> Balance { aim_at(at).nearest() }
