@@ -1,5 +1,5 @@
 // Round balances, whose weights are all multiples of 5%.
-import ./balance { Balance, max_total, whole }
+import ./balance { Balance, Percent, Quality, max_total, whole }
 
 pub const step = 5
 
@@ -42,3 +42,22 @@ pub fn Aim.nearest(self) -> Balance {
 }
 
 pub fn nearest(at: Balance) -> Balance { aim_at(at).nearest() }
+
+// Sets one weight, to the nearest step. The other two share the rest as near as they can to the
+// proportion that they had, and the earlier gets more if that's level.
+pub fn with_weight(at: Balance, quality: Quality, percent: Percent) -> Balance {
+  (earlier, later) = (if quality == 0 { 1 } else { 0 }, if quality == 2 { 1 } else { 2 })
+  own = (percent + step / 2) / step
+  (others, rest) = (at.parts[earlier] + at.parts[later], steps - own)
+  for_earlier = if others == 0 {
+    (rest + 1) / 2
+  } else {
+    (rest * at.parts[earlier] + others / 2) / others
+  }
+
+  var parts: [balance.Part; 3] = [0; 3]
+  parts[quality] = own
+  parts[earlier] = for_earlier
+  parts[later] = rest - for_earlier
+  Balance { parts }
+}

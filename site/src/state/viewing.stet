@@ -55,7 +55,13 @@ pub fn drag_to(point: Point) {
 
 pub fn slide(quality: Quality, percent: Percent) {
   start = if @sliding is some((moved, before)) and moved == quality { before } else { @weights }
-  move_to(start.with_weight(quality, percent))
+  move_to(
+    if @is_in_fives {
+      fives.with_weight(start, quality, percent)
+    } else {
+      start.with_weight(quality, percent)
+    }
+  )
   @sliding = (quality, start)
 }
 

@@ -1,5 +1,6 @@
 // The three weights. These also let someone with only a keyboard move the balance.
 import ../rules/balance { Percent, Quality, whole }
+import ../rules/fives
 import ../state/library
 import ../state/viewing
 
@@ -25,17 +26,35 @@ pub view Sliders() {
 
 view Slider(quality: Quality) {
   live weight = viewing.weights.weight(quality)
-  live rounded: Percent = @weight.to_float().round().to_int_clamped(0, whole)
+  live step = if viewing.is_in_fives { fives.step } else { 1 }
+  live rounded: Percent =
+    @step * (@weight.to_float() / F64(@step)).round().to_int_clamped(0, whole / @step)
+
+  // A weight between two fives has its thumb on one of them, which an arrow key would skip.
+  fn stop_at_thumb(event: KeyEvent) {
+    is_in_the_way = match event.key {
+      "ArrowLeft" | "ArrowDown" => F64(@rounded) < @weight.to_float()
+      "ArrowRight" | "ArrowUp" => F64(@rounded) > @weight.to_float()
+      else => false
+    }
+
+    if viewing.is_in_fives and is_in_the_way {
+      event.prevent_default()
+      viewing.slide(quality, @rounded)
+    }
+  }
 
   <span class="quality">{library.current.quality(quality)}</span>
   <input
     type="range"
     min="0"
     max={whole}
+    step={@step}
     aria-label="Weight of {library.current.quality(quality)}"
     aria-valuetext="{@weight.exact()}%"
     value={@rounded}
     on.input={viewing.slide(quality, value)}
+    on.keydown={stop_at_thumb(event)}
   />
   <span class="weight">"{@weight.exact()}%"</span>
 }

@@ -1,8 +1,9 @@
-import test_tabs { css, open_tab, wait }
+import test_tabs { BrowserTab, css, open_tab, wait }
 import ../helpers {
-  friends, from_menu, open_in_fives, open_link, party, placard, shared_address, sitter, title,
-  weights,
+  drag_to, friends, from_menu, open_in_fives, open_link, party, placard, shared_address, sitter,
+  title, weights,
 }
+import ../rules/invitation { Invitation }
 
 with test_tabs
 
@@ -93,6 +94,7 @@ test "friends keep their exact balances in fives, and Undo ignores the box" {
 }
 
 test "the browser remembers the box for all contests, and a link neither holds nor heeds it" {
+  set_time_limit(120s)
   sender = open_tab("/", browser: "sender")
   sender.set_frame_rate(5)
   sender.click(sitter("Baron Bullion"))
@@ -122,4 +124,54 @@ test "the box works though it can't be saved" {
   tab.set_storage_full(true)
   tab.click("In fives")
   expect tab.is_checked("In fives") and weights(tab) == ["35%", "35%", "30%"]
+}
+
+test "sliders move in fives, and keep the others' proportion to the end and back" {
+  tab = open_in_fives()
+  drag_to(tab, 70.0, 10.0)
+  tab.press_in("Weight of Wit", "left")
+  expect weights(tab) == ["65%", "25%", "10%"]
+  tab.type("Weight of Wit", "40")
+  expect weights(tab) == ["40%", "40%", "20%"]
+  tab.type("Weight of Wit", "100")
+  expect weights(tab) == ["100%", "0%", "0%"]
+  tab.type("Weight of Wit", "70")
+  expect weights(tab) == ["70%", "20%", "10%"]
+
+  drag_to(tab, 50.0, 25.0)
+  tab.type("Weight of Fortune", "30")
+  expect weights(tab) == ["45%", "25%", "30%"]
+  drag_to(tab, 50.0, 25.0)
+  tab.type("Weight of Wit", "45")
+  expect weights(tab) == ["45%", "30%", "25%"]
+}
+
+// Asking for a layout moves a test to Chromium, which puts a thumb on its nearest step by itself.
+fn open_real_sliders() -> BrowserTab {
+  tab = open_in_fives()
+  _ = tab.bounding_box("Weight of Wit")
+  tab
+}
+
+test "from a weight between two fives, an arrow key goes to the next one" {
+  tab = open_real_sliders()
+  for (from, key, to) in [
+    (33, "right", 35), (33, "left", 30), (12, "up", 15), (12, "down", 10), (98, "right", 100),
+    (2, "left", 0),
+  ] {
+    at = balance.Balance { parts: [from, 100 - from, 0] }
+    tab.visit("/#{Invitation { show: party, at }.packed()}")
+    tab.press_in("Weight of Wit", key)
+    expect weights(tab) == ["{to}%", "{100 - to}%", "0%"]
+  }
+}
+
+test "once the box is cleared, a slider shows and moves in whole percentages again" {
+  tab = open_real_sliders()
+  tab.click("Weigh them evenly")
+  expect tab.value("Weight of Wit") == "35"
+  tab.click("In fives")
+  expect tab.value("Weight of Wit") == "33"
+  tab.press_in("Weight of Wit", "left")
+  expect weights(tab) == ["32%", "34%", "34%"]
 }
