@@ -43,6 +43,11 @@ pub fn Aim.nearest(self) -> Balance {
 
 pub fn nearest(at: Balance) -> Balance { aim_at(at).nearest() }
 
+// The nearest of the round balances that are allowed, if any are.
+pub fn nearest_where(at: Balance, is_allowed: fn(Balance) -> Bool) -> Balance? {
+  closest(aim_at(at), balance.all_with_total(steps).filter(round => is_allowed(round)))
+}
+
 // Sets one weight, to the nearest step. The other two share the rest as near as they can to the
 // proportion that they had, and the earlier gets more if that's level.
 pub fn with_weight(at: Balance, quality: Quality, percent: Percent) -> Balance {

@@ -2,6 +2,7 @@
 import ./balance { Balance, Quality }
 import ./blend { Blend }
 import ./contest { max_contestants }
+import ./fives
 import ./proofs/fences { Triple, height }
 import ./ranking { Mark, Marks, is_first, outclasses, points }
 import ./territory { has_territory }
@@ -120,6 +121,21 @@ pub proof fn an_offered_tie_is_the_best(who: Size, field: [Marks], other: Balanc
       and ranking.standing_of(who, field, at).is_tied {
     elsewhere.place > 1 or elsewhere.is_tied
   }
+}
+
+// Takes the usual offer to the nearest round balance that does as well. The very nearest may be on
+// a rival's glass, or on its border. If none does as well, the usual offer stands.
+pub fn judge_in_fives(marks: Marks, field: [Marks]) -> Verdict {
+  require field.size <= max_contestants
+
+  usual = judge(marks, field)
+  :flattered(offer) = usual else return usual
+  fewest = level_with(marks, field, offer)
+  round = fives.nearest_where(
+    offer,
+    at => is_first(marks, field, at) and level_with(marks, field, at) == fewest,
+  )
+  :flattered(round else offer)
 }
 
 // The rivals who have a higher mark for all three qualities.

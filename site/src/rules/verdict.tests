@@ -1,4 +1,5 @@
 import random
+import ./helpers { percentages }
 
 const specialists: List<Marks> = [[9, 0, 0], [0, 9, 0], [0, 0, 9]]
 
@@ -115,4 +116,26 @@ test "there's always a verdict, whatever the size of the contest" {
     for _ in 0..=round % 12 { field.push([dice.below(11), dice.below(11), dice.below(11)]) }
     check_verdicts(field)
   }
+}
+
+// The first contestant's usual offer, the nearest round balance to it, and their offer in fives.
+fn offers(field: [Marks]) -> List<Text> {
+  :flattered(usual) = judge(field[0], field) else return []
+  :flattered(offer) = judge_in_fives(field[0], field) else return []
+  [usual, fives.nearest(usual), offer].map(percentages)
+}
+
+test "an offer in fives passes over a round balance that would lose, or tie needlessly" {
+  expect offers([[4, 5, 6], [1, 8, 10], [7, 5, 1]]) == ["58, 4, 38", "60, 5, 35", "60, 0, 40"]
+  expect offers([[1, 6, 8], [3, 5, 7], [9, 2, 8], [10, 9, 7]])
+    == ["2, 12, 86", "5, 10, 85", "0, 15, 85"]
+}
+
+test "the usual offer stands if every round balance would lose, or tie needlessly" {
+  expect offers([[3, 7, 3], [9, 0, 1], [1, 9, 9]]) == ["52, 47, 1", "55, 45, 0", "52, 47, 1"]
+  expect offers([[0, 5, 4], [7, 8, 3], [7, 1, 5]]) == ["1, 22, 77", "0, 25, 75", "1, 22, 77"]
+}
+
+test "a tie that can't be avoided is rounded like any other offer" {
+  expect offers([[8, 4, 4], [8, 4, 4], [4, 8, 4]]) == offers([[8, 4, 4], [4, 8, 4]])
 }

@@ -3,6 +3,7 @@ import ./balance { Balance }
 import ./blend { Blend }
 import ./compromise
 import ./contest { Contest, listed }
+import ./fives
 import ./fraction { Fraction }
 import ./ranking { Marks, Standing }
 import ./territory
@@ -50,6 +51,13 @@ pub fn consolation(show: Contest, who: Size, at: Balance) -> Text? {
     2 => "{tie} That's why their glass is only a thread."
     else => tie
   }
+}
+
+// Explains an offer that was wanted in fives, if it isn't.
+pub fn apology(show: Contest, who: Size, at: Balance) -> Text? {
+  if fives.is_round(at) { return none }
+
+  "No balance in fives does as well for {show.names([who])}, so these weights aren't rounded."
 }
 
 pub fn notice(show: Contest, who: Size, answer: Verdict) -> Notice {

@@ -6,7 +6,7 @@ import ../rules/fives
 import ../rules/polygon { Point }
 import ../rules/ranking
 import ../rules/triangle
-import ../rules/verdict { Verdict, judge }
+import ../rules/verdict { Verdict, judge, judge_in_fives }
 import ./library
 
 const glide_ms = 900.0
@@ -23,7 +23,7 @@ pub live is_in_fives = @fives_choice.value
 // the other two weights in proportion, even after they've been squeezed to nothing.
 var sliding: (Quality, Balance)? = none
 
-pub data Finding { about: Contest, who: Size, verdict: Verdict }
+pub data Finding { about: Contest, who: Size, verdict: Verdict, is_in_fives: Bool }
 
 var latest: Finding? = none
 
@@ -66,8 +66,14 @@ pub fn slide(quality: Quality, percent: Percent) {
 }
 
 pub fn flatter(who: Size) {
-  answer = judge(library.field[who], library.field)
-  @latest = Finding { about: library.current, who, verdict: answer }
+  marks = library.field[who]
+  answer = if @is_in_fives {
+    judge_in_fives(marks, library.field)
+  } else {
+    judge(marks, library.field)
+  }
+
+  @latest = Finding { about: library.current, who, verdict: answer, is_in_fives: @is_in_fives }
   if answer is :flattered(target) { glide(target) } else { glide.stop() }
 }
 

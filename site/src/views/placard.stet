@@ -32,6 +32,9 @@ view Answer(finding: Finding) {
   <p>{@notice.body}</p>
   if finding.verdict is :flattered(at) {
     if wording.consolation(finding.about, finding.who, at) is some(words) { <p>{words}</p> }
+    if finding.is_in_fives and wording.apology(finding.about, finding.who, at) is some(words) {
+      <p class="aside">{words}</p>
+    }
   } else {
     <p>{wording.obstacle(finding.about, finding.who, finding.verdict, viewing.weights)}</p>
     <p class="aside">{wording.remedy(finding.about, finding.who)}</p>

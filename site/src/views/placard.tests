@@ -1,5 +1,7 @@
 import test_tabs { BrowserTab, css, open_tab, wait }
-import ../helpers { crowned, letter, open_contest, open_named, placard, sitter, weights }
+import ../helpers {
+  crowned, letter, open_contest, open_in_fives, open_named, placard, sitter, weights,
+}
 import ../rules/ranking { Marks }
 import ../rules/territory
 import ../rules/verdict
@@ -166,6 +168,55 @@ test "a twin can only tie, and has a pane all the same" {
   tab = open_named([("Ada", [8, 4, 4]), ("Ben", [8, 4, 4]), ("Cleo", [4, 8, 4])])
   tab.click(sitter("Ada"))
   expect placard(tab)[2..] == ["A tie is the best that Ada can do."]
+}
+
+test "an offer is in fives only while the box is ticked" {
+  set_time_limit(120s)
+  tab = open_in_fives()
+  tab.click(sitter("Baron Bullion"))
+  wait(2s)
+  expect weights(tab) == ["15%", "10%", "75%"]
+  expect placard(tab)[1..] == [
+    "Simply count Wit for 15%, Looks for 10% and Fortune for 75%. Then Baron Bullion comes first with 8.15, which is 0.85 ahead of Raja Riddle.",
+  ]
+  tab.click(sitter("Captain Dash"))
+  wait(2s)
+  expect weights(tab) == ["45%", "45%", "10%"]
+  expect placard(tab)[1].ends_with("Dash comes first with 7.4, which is 0.8 ahead of Lady Quill.")
+  tab.click(sitter("Sir Middling"))
+  wait(2s)
+  expect placard(tab)[0] == "No flattery can help Sir Middling"
+  expect weights(tab) == ["45%", "45%", "10%"]
+
+  tab.click("In fives")
+  tab.click(sitter("Baron Bullion"))
+  wait(2s)
+  expect weights(tab) == ["13%", "12%", "75%"] and placard(tab).size == 2
+}
+
+test "clearing the box leaves a glide and its offer as they were" {
+  tab = open_in_fives()
+  tab.click(sitter("Baron Bullion"))
+  offer = placard(tab)
+  tab.click("In fives")
+  wait(2s)
+  expect weights(tab) == ["15%", "10%", "75%"] and placard(tab) == offer
+}
+
+test "an offer that can't be in fives still crowns its contestant, and says why" {
+  cases: List<(List<Marks>, Text)> = [
+    ([[3, 7, 3], [9, 0, 1], [1, 9, 9]], "52% 47% 1%"),
+    ([[3, 3, 3], [9, 0, 0], [0, 9, 0], [0, 0, 9]], "33⅓% 33⅓% 33⅓%"),
+  ]
+  (field, offer) = cases[each(0..cases.size)]
+  tab = open_contest(field)
+  tab.set_frame_rate(5)
+  tab.click("In fives")
+  tab.click(sitter("A"))
+  wait(2s)
+  expect weights(tab).join(" ") == offer and crowned(tab).has("A")
+  expect placard(tab).last()
+    == "No balance in fives does as well for A, so these weights aren't rounded."
 }
 
 test "the placard counts those who can't be helped" {
