@@ -4,7 +4,7 @@ import ../rules/contest { Friend, max_friends }
 import ../rules/ranking
 import ../state/library { revise }
 import ../state/viewing
-import ./settlement { Settlement }
+import ./settlement { Outcome, Settlement }
 import ./studio { NameField, UndoButtons }
 
 pub view FriendsRoom() {
@@ -22,6 +22,7 @@ pub view FriendsRoom() {
       </button>
       <UndoButtons/>
     </div>
+    <Outcome/>
     if @friends.is_empty() {
       <p class="hint">
         "Drag across the glass to the balance that a friend would choose, and then add them. With two or more friends, the gallery finds their compromise."

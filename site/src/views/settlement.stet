@@ -5,17 +5,18 @@ import ../rules/ledger { Amount }
 import ../rules/wording
 import ../state/library
 
+pub view Outcome() {
+  <p class="outcome" role="status">{wording.settlement(library.current) else ""}</p>
+}
+
 pub view Settlement() {
-  live sentences = wording.settlement(library.current)
+  if library.compromises.is_empty() { return }
 
   <div class="settlement">
-    <p class="outcome" role="status">{@sentences else ""}</p>
-    if @sentences is not none {
-      <p class="muted">
-        "A friend gives up their favorite's score less the contestant's, both at their own balance."
-      </p>
-      <Concessions/>
-    }
+    <p class="muted">
+      "A friend gives up their favorite's score less the contestant's, both at their own balance."
+    </p>
+    <Concessions/>
   </div>
 }
 

@@ -135,6 +135,17 @@ test "taking a balance moves one friend, and the compromise with them" {
   expect friends(tab).is_empty() and outcome(tab) == ""
 }
 
+test "with eight friends, the compromise is named above them, with no need to scroll" {
+  set_time_limit(120s)
+  tab = open_link(Contest { ..party, friends: List.filled(8, friend("", [1, 1, 1])) })
+  tab.resize(1280, 800)
+  tab.click("Friends")
+  expect outcome(tab) == "The compromise is Dame Prudence. Nobody gives up anything."
+  box = tab.bounding_box(css(".outcome"))
+  expect tab.bounding_box(css("html")).y == 0.0 and box.y + box.height <= 800.0
+  expect box.y + box.height <= tab.bounding_boxes(css(".friend"))[0].y
+}
+
 test "on a phone, eight long names fit every tab, and each amount can be scrolled into view" {
   set_time_limit(120s)
   long = each("Willingness to do the washing up", "W".repeat(32))
