@@ -49,6 +49,11 @@ view FriendRow(position: Size, friend: Friend) {
   name = friend.label(position)
   favorites = ranking.favorites(library.field, friend.at)
 
+  fn show_balance() {
+    viewing.glide(friend.at)
+    Window.scroll_into_view("glass")
+  }
+
   <li class="friend">
     <span class="position" aria-hidden="true">"{position + 1}"</span>
     <NameField
@@ -72,9 +77,7 @@ view FriendRow(position: Size, friend: Friend) {
       </span>
     </p>
     <div class="row actions">
-      <button class="small" aria-label="Show {name}" on.click={viewing.glide(friend.at)}>
-        "Show"
-      </button>
+      <button class="small" aria-label="Show {name}" on.click={show_balance()}>"Show"</button>
       <button
         class="small"
         aria-label="Take this balance for {name}"

@@ -1,8 +1,9 @@
 import json
 import test_tabs { BrowserTab, css, open_tab, wait }
 import ../helpers {
-  crowned, friends, from_menu, open_link, party, point_at, shared_address, sitter, weights,
+  crowned, friend, friends, from_menu, open_link, party, point_at, shared_address, sitter, weights,
 }
+import ../rules/contest { Contest }
 import ../rules/shelf { Shelf }
 
 with test_tabs
@@ -47,6 +48,38 @@ test "a friend keeps the balance that they were added at, and Show goes back to 
   expect weights(tab) == ["10%", "70%", "20%"] and friends(tab) == [ann, bo, cy]
   tab.click("Portraits")
   expect crowned(tab) == ["Prince Florian"]
+}
+
+// Opens the Friends tab with eight friends, and scrolls down to the last of them.
+fn open_at_last_friend(width: Int, height: Int) -> BrowserTab {
+  tab = open_link(Contest { ..party, friends: List.filled(8, friend("", [1, 1, 1])) })
+  tab.set_frame_rate(5)
+  tab.resize(width, height)
+  tab.click("Friends")
+  tab.focus("Show Friend 8")
+  wait(1s)
+  tab
+}
+
+test "on a phone, Show brings the whole triangle into view" {
+  set_time_limit(120s)
+  (width, height) = each((390, 700), (700, 390))
+  tab = open_at_last_friend(width, height)
+  expect tab.bounding_box(css(".window")).y < 0.0
+  tab.click("Show Friend 8")
+  wait(1s)
+  glass = tab.bounding_box(css(".window"))
+  expect glass.y >= 0.0 and glass.y + glass.height <= F64(height)
+}
+
+test "Show scrolls nothing if the glass is already beside the friends" {
+  set_time_limit(120s)
+  tab = open_at_last_friend(1280, 800)
+  before = tab.bounding_box("Show Friend 8")
+  expect tab.bounding_box(css("html")).y < 0.0
+  tab.click("Show Friend 8")
+  wait(1s)
+  expect tab.bounding_box("Show Friend 8") == before
 }
 
 test "there's room for eight friends, and blank names go by position" {

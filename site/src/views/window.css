@@ -1,4 +1,4 @@
-.window { display: block; width: 100%; overflow: visible; user-select: none; touch-action: none; cursor: grab }
+.window { display: block; width: 100%; overflow: visible; user-select: none; touch-action: none; cursor: grab; scroll-margin: 8px }
 .window.held { cursor: grabbing }
 
 .stone { fill: #1a1220; stroke: var(--gold); stroke-width: 3; stroke-linejoin: round }

@@ -57,6 +57,7 @@ pub view StainedGlass() {
   }
 
   <svg
+    id="glass"
     class="window"
     viewBox="{origin.x} {origin.y} {extent.x} {extent.y}"
     role="img"
