@@ -1,6 +1,8 @@
 // Round balances, whose weights are all multiples of 5%.
 import ./balance { Balance, Percent, Quality, max_total, whole }
 
+part proofs/fives
+
 pub const step = 5
 
 // The balances that are made here count their parts in steps, so those add up to this.
@@ -27,30 +29,107 @@ fn aim_at(at: Balance) -> Aim {
 // The triangle is equilateral, so the square of a distance on it is in proportion to the sum of the
 // squared differences in weight. Whole numbers keep equal distances equal.
 fn remoteness(aim: Aim, round: Balance) -> Int {
+  proved require round.total() == steps
+  claim never panics
+
   a = steps * aim.parts[0] - aim.total * round.parts[0]
   b = steps * aim.parts[1] - aim.total * round.parts[1]
   c = steps * aim.parts[2] - aim.total * round.parts[2]
   a * a + b * b + c * c
 }
 
+// The square of a distance on the glass, times a figure that depends only on `at`.
+spec fn squared_distance(at: Balance, round: Balance) -> Int {
+  up = 20 * at.parts[0] - at.total() * round.parts[0]
+  right = 20 * at.parts[2] - at.total() * round.parts[2]
+  (2 * right + up) * (2 * right + up) + 3 * up * up
+}
+
+// Whether one round balance is closer to `at` than another, or is as close and wins the tie.
+pub spec fn is_preferred(one: Balance, other: Balance, at: Balance) -> Bool {
+  squared_distance(at, one) < squared_distance(at, other)
+    or (squared_distance(at, one) == squared_distance(at, other)
+      and (one.parts[0] > other.parts[0]
+        or (one.parts[0] == other.parts[0] and one.parts[1] >= other.parts[1])))
+}
+
 fn closest(aim: Aim, choices: [Balance]) -> Balance? {
+  proved require every round in choices { round.total() == steps }
+
   choices.min_by(round => (remoteness(aim, round), -round.parts[0], -round.parts[1]))
 }
 
 pub fn Aim.nearest(self) -> Balance {
+  claim result.total() == 20
+  claim never panics
+
   closest(self, balance.all_with_total(steps)) else panic("there are round balances")
 }
 
-pub fn nearest(at: Balance) -> Balance { aim_at(at).nearest() }
+pub fn nearest(at: Balance) -> Balance {
+  claim result.total() == 20 and is_round(result)
+  claim every other: Balance {
+    if other.total() == 20 { is_preferred(result, other, at) }
+  }
+
+  // A balance that's round already stays where it is.
+  claim if is_round(at) { result.is_same_point(at) }
+  claim never panics
+
+  round = nearest_where(at, _ => true) else panic("there are round balances")
+  proof a_round_balance_stays(at, round)
+  round
+}
 
 // The nearest of the round balances that are allowed, if any are.
 pub fn nearest_where(at: Balance, is_allowed: fn(Balance) -> Bool) -> Balance? {
+  claim if result is some(round) { round.total() == 20 and is_allowed(round) }
+  claim every other: Balance {
+    if other.total() == 20 and is_allowed(other) {
+      result is some(round) and is_preferred(round, other, at)
+    }
+  }
+
+  prove every round: Balance {
+    if round.total() == 20 {
+      squared_distance(at, round) == 2 * remoteness(aim_at(at), round)
+    }
+  } by {
+    if round.total() == 20 { remoteness_is_distance(at, round) }
+  }
+
   closest(aim_at(at), balance.all_with_total(steps).filter(round => is_allowed(round)))
+}
+
+// Whether the first share is at most half a step over its due, and less than half a step under it.
+// Two weights of nothing are due the same.
+spec fn is_fair_share(first: Int, second: Int, first_had: Int, second_had: Int) -> Bool {
+  if first_had + second_had == 0 { return second <= first <= second + 1 }
+
+  excess = first * (first_had + second_had) - (first + second) * first_had
+  -(first_had + second_had) < 2 * excess <= first_had + second_had
 }
 
 // Sets one weight, to the nearest step. The other two share the rest as near as they can to the
 // proportion that they had, and the earlier gets more if that's level.
 pub fn with_weight(at: Balance, quality: Quality, percent: Percent) -> Balance {
+  claim result.total() == 20 and is_round(result)
+  claim if percent % 5 == 0 { 5 * result.parts[quality] == percent }
+  claim every earlier in 0..3 {
+    every later in earlier + 1..3 {
+      if earlier != quality and later != quality {
+        is_fair_share(
+          result.parts[earlier],
+          result.parts[later],
+          at.parts[earlier],
+          at.parts[later],
+        )
+      }
+    }
+  }
+
+  claim never panics
+
   (earlier, later) = (if quality == 0 { 1 } else { 0 }, if quality == 2 { 1 } else { 2 })
   own = (percent + step / 2) / step
   (others, rest) = (at.parts[earlier] + at.parts[later], steps - own)

@@ -128,6 +128,29 @@ pub proof fn an_offered_tie_is_the_best(who: Size, field: [Marks], other: Balanc
 pub fn judge_in_fives(marks: Marks, field: [Marks]) -> Verdict {
   require field.size <= max_contestants
 
+  // Just the same contestants get an offer, and any other verdict is as it was.
+  claim (result is :flattered(_)) == has_territory(marks, field)
+  claim if not has_territory(marks, field) { result == judge(marks, field) }
+
+  // Rounding never puts a rival ahead, and never makes a tie that could be avoided.
+  claim if result is :flattered(at) {
+    every rival in field { points(marks, at) >= points(rival, at) }
+  }
+
+  claim if result is :flattered(at) { has_no_needless_tie(at, marks, field) }
+
+  // The offer is the nearest round balance of which that's true, or else is the usual one.
+  claim if result is :flattered(at) and judge(marks, field) is :flattered(exact) {
+    (at.total() == 20 or at == exact) and every other: Balance {
+      if other.total() == 20 and has_no_needless_tie(other, marks, field) {
+        at.total() == 20 and fives.is_preferred(at, other, exact)
+      }
+    }
+  }
+
+  claim never panics
+  claim terminates
+
   usual = judge(marks, field)
   :flattered(offer) = usual else return usual
   fewest = level_with(marks, field, offer)
@@ -135,6 +158,13 @@ pub fn judge_in_fives(marks: Marks, field: [Marks]) -> Verdict {
     offer,
     at => is_first(marks, field, at) and level_with(marks, field, at) == fewest,
   )
+  prove every at: Balance {
+    (is_first(marks, field, at) and level_with(marks, field, at) == fewest)
+      == has_no_needless_tie(at, marks, field)
+  } by {
+    counting_ties_is_enough(offer, at, marks, field)
+  }
+
   :flattered(round else offer)
 }
 
