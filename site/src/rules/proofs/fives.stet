@@ -37,7 +37,6 @@ proof fn no_distance_is_the_same_point(at: Balance, round: Balance) {
   spec up = 20 * at.parts[0] - at.total() * round.parts[0]
   spec right = 20 * at.parts[2] - at.total() * round.parts[2]
   squares_vanish_together(2 * right + up, up)
-  prove 20 * at.parts[1] - at.total() * round.parts[1] == -up - right
 }
 
 proof fn a_round_balance_stays(at: Balance, best: Balance) {
