@@ -27,7 +27,7 @@ A balance is a ratio of whole numbers, and a score is the weighted average of th
 |-|-|-|
 | Weights always add up to the same whole. | The three weights of any balance add up to exactly 100%. | Writing them out, and where a drag puts them. |
 | Rankings use exact scores, with ties shown. | Everyone is ranked once, in order. A place is one more than the number who score higher, as in 1, 2, 2, 4. It's marked as tied just when someone else has that score. | Writing out the scores, the plates, the table, and the portraits' sizes. |
-| The offered balance really puts its contestant first, or level for first. | No rival scores more at an offered balance. One is level there only if they're level wherever the contestant is first, so an offered tie is the best that they can do. The offer is in whole percentages if any of those is as good. | That it's the one nearest the middle of the territory, that the glide lands on it, and the sentences that explain a tie, a thread or a bead. |
+| The offered balance really puts its contestant first, or level for first. | No rival scores more at an offered balance. One is level there only if they're level wherever the contestant is first, so an offered tie is the best that they can do. The usual offer is in whole percentages if any of those is as good. | That it's the one nearest the middle of the territory, that the glide lands on it, and the sentences that explain a tie, a thread or a bead. |
 | Someone who is never first or level for first never has glass. That includes anyone who is beaten on all three qualities. | They own no pane, whether no verdict is open or the verdict on any contestant is. | That the page draws just those panes, in their owners' colors. |
 | Whoever is first somewhere has territory. | Just those who are first or level at some balance own a pane, which is made from the corners of their territory. They're first or level at each corner, and between any two balances where they are, and no such balance is outside the corners. A verdict about a blend has such a window among the rivals that it names, and any other leaves the window as it is. Each pane that's found to be under a sliver gets one pin, and no other does. | Placing and joining the corners on the screen, which uses floating point. Finding what a sliver covers, and placing the pins. That each pane can be seen, that nobody has two, that each owner of a shared pane has some of its shards, and a territory's size. |
 | A click always gets a verdict. | For up to 12 contestants, the search ends without an error. It offers a balance to just those who are first or level somewhere. | Putting the verdict into words, and showing it for the portrait that was clicked, without covering it. |
@@ -66,11 +66,20 @@ Ticking "In fives" moves the balance to the nearest round one, as a drag there w
 
 **An offer is never rounded into a loss, or into a tie that could be avoided.** The nearest round balance can be on a rival's glass, or on the border, and there the older rules for offers outrank rounding. The offer is then the nearest round balance that does as well as the usual one. If there's none, it's the usual offer, and the placard says why it isn't in fives.
 
+| Rule | Proved | Only tested |
+|-|-|-|
+| The nearest round balance is the right one. | For any balance, the one that's found is round, none is closer on an equilateral triangle, and a tie goes by the first quality and then the second. A round balance stays where it is. A drag always finds a round balance. | That a drag's is the one nearest the pointer, on the glass or off it, and that ticking the box goes where it should. |
+| A slider shares the rest in fives. | The weight is the multiple of 5% that's asked for. The other two are round, as near as they can be to their proportion, with the earlier ahead if that's level. | The slider's stops and keys, and which balance the proportion is taken from. |
+| An offer in fives is as good as the usual one. | Just the same contestants get one, and every other verdict is unchanged. No rival scores more there, and none is level who needn't be. It's the nearest round balance of which that's true, and is the usual offer if there's none. | That the glide lands on it, and the placard. |
+| The box changes nothing else. | | That drags, sliders and clicks are as before while it's clear, that it leaves contests, panes, friends and the compromise alone, and saving, links and Undo. |
+
 ## What the brief left open
 
 - A mark is a whole number from 0 to 10. A contest has from 1 to 12 contestants.
 - "Beaten on all three" means strictly. Someone who matches the best mark for one quality is level in that corner, and gets a bead there. Those with the same marks share a pane.
 - With "In fives" clear, drags and sliders move in whole percentages. An offer has no tie that could be avoided. It's in whole percentages too, if any of those has no such tie, and is then the one of them nearest the middle of the territory. So a win outright in awkward fractions is preferred to a tie in whole percentages.
+- With "In fives" ticked, a weight can still be between two fives. Its thumb is then on the nearer, and an arrow key goes to the next five in its own direction. Two weights of nothing share the rest evenly. A glide passes through whole percentages on its way.
+- Ticking the box stops a glide and withdraws its offer, as a drag does. Clearing it lets a glide finish. Other open tabs follow the box, and keep their own balances.
 - When the offer is a tie, the placard says that it's the best the contestant can do. If their territory is a line or a point, it adds that this is why their glass is a thread or a bead.
 - If any rivals beat someone on all three qualities, they're all named. Otherwise the page names two or three rivals who shut them out together. Each of those has territory, and no smaller group of rivals with territory would do. Another group of the same size might, and so might a smaller one that has someone with no territory in it.
 - While a verdict about a blend is open, the glass is divided among just the rivals that it names. Those who beat someone on all three qualities are named on the wall and the placard alone, since they may have no territory themselves.
@@ -90,6 +99,6 @@ Ticking "In fives" moves the balance to the nearest round one, as a drag there w
 
 ## The code
 
-In site/src, rules/ has the plain functions and their claims, state/ has the vars, views/ has the page, and portraits/ has the paintings. Begin with rules/balance.stet, ranking.stet, territory.stet, verdict.stet and compromise.stet. The longer proofs are in rules/proofs/, where fences.stet has the geometry that shows why the searches for corners and for blends miss nothing.
+In site/src, rules/ has the plain functions and their claims, state/ has the vars, views/ has the page, and portraits/ has the paintings. Begin with rules/balance.stet, ranking.stet, territory.stet, verdict.stet, compromise.stet and fives.stet. The longer proofs are in rules/proofs/, where fences.stet has the geometry that shows why the searches for corners and for blends miss nothing.
 
 The page uses Stet's look, icons, tabs, menus, dialog, toasts, data_table and undo. It leaves out tooltips, since nearly every control has words on it, and a pane's name is an SVG title. The editor is a form of cards and not data_table's grid, so that a mark can be slid while the glass changes.
