@@ -23,20 +23,24 @@ It's written in Stet, whose pages are experimental, and it has been tried only i
 
 A balance is a ratio of whole numbers, and a score is the weighted average of three marks. Neither is ever rounded, even for show. Someone who is level for first only at 1 : 2 : 4 gets a bead of glass there, and is offered 14 2/7%, 28 4/7% and 57 1/7%.
 
+A contestant's **territory** is every balance at which they're first or level for first, and is drawn as a **pane** of glass. A click on a portrait gets a **verdict**, which either offers a balance or names the rivals in the way. Those rivals may win only together, as a **blend** of their marks.
+
+Every proof in this README is of the calculations in rules/. That the page gives them the right contest, balance or edit, and shows their answers faithfully, is only tested.
+
 | Rule | Proved | Only tested |
 |-|-|-|
 | Weights always add up to the same whole. | The three weights of any balance add up to exactly 100%. | Writing them out, and where a drag puts them. |
 | Rankings use exact scores, with ties shown. | Everyone is ranked once, in order. A place is one more than the number who score higher, as in 1, 2, 2, 4. It's marked as tied just when someone else has that score. | Writing out the scores, the plates, the table, and the portraits' sizes. |
-| The offered balance really puts its contestant first, or level for first. | No rival scores more at an offered balance. One is level there only if they're level wherever the contestant is first, so an offered tie is the best that they can do. The usual offer is in whole percentages if any of those is as good. | That it's the one nearest the middle of the territory, that the glide lands on it, and the sentences that explain a tie, a thread or a bead. |
-| Someone who is never first or level for first never has glass. That includes anyone who is beaten on all three qualities. | They own no pane, whether no verdict is open or the verdict on any contestant is. | That the page draws just those panes, in their owners' colors. |
-| Whoever is first somewhere has territory. | Just those who are first or level at some balance own a pane, which is made from the corners of their territory. They're first or level at each corner, and between any two balances where they are, and no such balance is outside the corners. A verdict about a blend has such a window among the rivals that it names, and any other leaves the window as it is. Each pane that's found to be under a sliver gets one pin, and no other does. | Placing and joining the corners on the screen, which uses floating point. Finding what a sliver covers, and placing the pins. That each pane can be seen, that nobody has two, that each owner of a shared pane has some of its shards, and a territory's size. |
-| A click always gets a verdict. | For up to 12 contestants, the search ends without an error. It offers a balance to just those who are first or level somewhere. | Putting the verdict into words, and showing it for the portrait that was clicked, without covering it. |
+| The offered balance really puts its contestant first, or level for first. | No rival scores more there, and it has no tie that another balance would avoid. With "In fives" clear, it's in whole percentages if those can do the same. | That it's the one nearest the middle of the territory, that the glide lands on it, and the sentences that explain a tie. |
+| Someone who is never first or level for first never has glass. That includes anyone who is beaten on all three qualities. | They own no pane, whichever verdict is open, if any. | That the page draws just those panes, in their owners' colors. |
+| Whoever is first somewhere has territory. | They own a pane, whose corners enclose exactly their territory. While a verdict about a blend is open, the glass is divided in the same way among just the rivals that it names. A pane that's found to be hidden by a very thin one gets one pin with its owner's name, and no other pane does. | Drawing the panes from their corners, finding the hidden ones and placing their pins. That each pane can be seen, that nobody has two, that a shared pane shows each owner's color, and a territory's size. |
+| A click always gets a verdict. | The search always ends, without an error. It offers a balance to just those who have territory. | Putting the verdict into words, and showing it without covering the portrait. |
 | The right rivals are named. | If no balance is offered, then at every balance one of the rivals who are named is ahead. If any are better on all three qualities, just those are named. Otherwise each has territory, their blend wins on all three, and no smaller group of rivals with territory would do. | That the blend's recipe is a simple one, and who is said to be ahead at the present balance. |
-| The mark that it would take to have a chance is right. | Changing that one mark gives the contestant territory if it's made at least that high, and not otherwise. | The sentence that gives it. |
+| The mark that it would take to have a chance is right. | Raising that one mark so far, or further, gives the contestant territory. Anything less doesn't. | The sentence that gives it. |
+| An edit makes its own change, and no other. | It changes just the title, kind of pictures, quality, name, picture or mark that it names. Removing takes just that contestant, unless they're the last. Adding brings one whenever there's room. | That each control sends the right edit. |
+| Work on one contest never harms another. | Adding a contest changes no other, and deleting one loses no other. Saving a change replaces only the contest that was on show, even if another tab has opened a different one. | Undo and Redo, including that they never put back a version of a different contest. Keeping contests in the browser, and that a glide or a verdict ends with its contest. |
 
-The proofs are of the plain functions in rules/, and stop there. That the page hands them the open contest and the present balance is only tested. Two limits are checked at run time, and are proved of any contest and of any verdict on it: that there are at most 12 contestants to judge, and that the rivals in a verdict's window are among them.
-
-It's also proved that adding a contest to the saved ones changes none of the others, that removing one loses no other, and that an edit, Undo or Redo replaces no contest but the one that it was made to, even if another tab has opened a different one. An edit makes its own change and no other: the title, the kind of pictures, each quality, and each contestant's name, picture and marks are what it names, or else are as they were. Removing takes just that contestant, unless they're the last, and adding brings one whenever there's room. That each control sends the right edit is only tested. That a contest has from 1 to 12 contestants, each with a color of their own, is checked at run time, whenever one is edited, loaded or opened from a link. The rest of editing, undo, saving and links is only tested, and so is that a glide or a verdict ends with its contest.
+That a contest has from 1 to 12 contestants, each with a color of their own, is checked at run time, whenever one is edited, loaded or opened from a link.
 
 ## Friends and the compromise
 
@@ -46,10 +50,10 @@ What a friend **gives up** for a contestant is their favorite's score less that 
 
 | Rule | Proved | Only tested |
 |-|-|-|
-| The compromise is ranked by exact amounts. | Each amount is a favorite's score less the contestant's, and amounts are compared with no error, however fine the balances. Everyone is placed once, in order, by their amounts from the largest down, and is marked as tied just when another has the same ones. With two or more friends, the compromise is just those in first place, and there's always one. With fewer, there's none. A friend's favorites are just those who are first or level at their balance. | The sentences, the order of names in a tie, the table and which amounts stand out in it, the rosettes and each friend's row. |
+| The compromise is ranked by exact amounts. | Each amount is a favorite's score less the contestant's, and amounts are compared with no error, however fine the balances. Everyone is placed once, in order, by their amounts from the largest down, and is marked as tied just when another has the same ones. With two or more friends, the compromise is just those in first place, and there's always one. With fewer, there's none. A friend's favorites are just those who are first or level at their balance. | The sentences and the amount that they quote, the order of names in a tie, the table and which amounts stand out in it, the rosettes and each friend's row. |
 | For any rival, some friend gives up at least as much as anyone does for the compromise. No rival scores as high for every friend, and higher for one. | Both, for everyone who is tied for the compromise. | |
 | Neither the order of friends or contestants nor the present balance changes who the compromise is. | Any reordering of either leaves the same compromise. | That the page works it out from the marks and the friends' balances alone. |
-| Dragging, gliding, editing marks, saving and sharing never move or round a friend's balance. | Only an edit to the friends changes them. Adding or taking keeps exactly the balance that it's given, and moves nobody else. A link reads back as the very contest that it was made from. | Dragging, gliding, saving, Undo and Redo, which balance the buttons hand over, and the flags. |
+| Dragging, gliding, editing marks, saving and sharing never move or round a friend's balance. | No edit to the rest of a contest changes a friend. "Add a friend" and "Take this balance" keep exactly the balance that they're given, and move nobody else. A link reads back as the very contest that it was made from. | Dragging, gliding, saving, Undo and Redo, which balance the buttons hand over, and the flags. |
 
 That a contest has at most 8 friends, each at a possible balance, is checked at run time, whenever one is loaded or opened from a link.
 
@@ -61,16 +65,16 @@ Ticking "In fives" moves the balance to the nearest round one, as a drag there w
 
 - A drag goes to the round balance nearest the pointer.
 - A slider stops at multiples of 5%. The other two weights share the rest in fives, as near as they can to their proportion, and the earlier quality gets more if that's level.
-- A click on a portrait takes its usual offer to the nearest round balance.
+- A click on a portrait takes its **usual offer**, the one that it gets with the box clear, to the nearest round balance.
 - "Weigh them evenly", "Show", opening the page and opening a link still give their exact balances.
 
-**An offer is never rounded into a loss, or into a tie that could be avoided.** The nearest round balance can be on a rival's glass, or on the border, and there the older rules for offers outrank rounding. The offer is then the nearest round balance that does as well as the usual one. If there's none, it's the usual offer, and the placard says why it isn't in fives.
+**An offer is never rounded into a loss, or into a tie that could be avoided.** The nearest round balance can be on a rival's glass, or on the border, and there the older rules for offers outrank rounding. The offer is then the nearest round balance that has no such loss or tie. If there's none, it's the usual offer, and the placard says why it isn't in fives.
 
 | Rule | Proved | Only tested |
 |-|-|-|
-| The nearest round balance is the right one. | For any balance, the one that's found is round, none is closer on an equilateral triangle, and a tie goes by the first quality and then the second. A round balance stays where it is. A drag always finds a round balance. | That a drag's is the one nearest the pointer, on the glass or off it, and that ticking the box goes where it should. |
-| A slider shares the rest in fives. | The weight is the multiple of 5% that's asked for. The other two are round, as near as they can be to their proportion, with the earlier ahead if that's level. | The slider's stops and keys, and which balance the proportion is taken from. |
-| An offer in fives is as good as the usual one. | Just the same contestants get one, and every other verdict is unchanged. No rival scores more there, and none is level who needn't be. It's the nearest round balance of which that's true, and is the usual offer if there's none. | That the glide lands on it, and the placard. |
+| The nearest round balance is the right one. | For any balance, the one that's found is round, none is closer on an equilateral triangle, and a tie goes by the first quality and then the second. A round balance stays where it is. | That a drag lands on the round balance nearest the pointer, on the glass or off it, and that ticking the box goes where it should. |
+| A slider shares the rest in fives. | A weight that's set to a multiple of 5% is exactly that. The other two are multiples of 5%, as near as they can be to their proportion, and the earlier gets more if that's level. | The slider's stops and keys, and which balance the proportion is taken from. |
+| An offer in fives still puts its contestant first, or level for first. | Just the same contestants get one, and every other verdict is unchanged. No rival scores more there, and none is level who needn't be, though the lead may be smaller. Of such round balances, it's the nearest to the usual offer. If there's none, it's the usual offer. | That the glide lands on it, and the placard. |
 | The box changes nothing else. | | That drags, sliders and clicks are as before while it's clear, that it leaves contests, panes, friends and the compromise alone, and saving, links and Undo. |
 
 ## What the brief left open
