@@ -44,3 +44,39 @@ README.md names each of these, and each was seen.
 - **A damaged save takes every contest with it.** With nine characters cut from its end, only the samples are left. The message says that the contests were "set aside", but nothing offers them back.
 - **All tabs show one contest.** Leave the cursor in Lady Quill's name, and open a link in another tab. What you type next in the first tab renames a contestant in the link's contest.
 - **Two tabs that save in the same millisecond lose a change, with no message.** That happened in 10 tries of 10, but it took a script.
+
+## 2027-01-08, of c3074b1
+
+Two more bugs, each of which changes a saved contest in a way that nobody asked for. The code is as it was for the review above, so its four still stand.
+
+### What was tried
+
+All of it was on the built site, in Chromium 156. Touch was emulated, and no real phone was tried.
+
+- 200 random contests, with balances as fine as a link allows, against a separate exact model. It checked the weights, plates, portraits' sizes, 6,114 amounts given up, the compromise's order, ticking "In fives", sharing the link again, and the color of the glass at 30,000 points. Nothing differed, and all 200 were in the menu after a reload.
+- Scrolling by touch, the keyboard's undo and redo, typing through an input method, and pasting past a name's limit.
+- Storage that's blocked or cleared, Back after another tab's edit, 1,200 edits in a row, and a link after a crash on a slowed machine.
+- Links with a query, a file name or a stray last character. Sorting Scores with names that look like numbers or dates.
+- Plates at widths from 320 to 1280, a phone on its side, and forced colors.
+
+### Bugs, worst first
+
+**1. On a phone, scrolling the Edit tab changes marks.**
+- Input: on a first visit at 390 by 800, with touch, open Edit. Put a finger near the right end of Baron Bullion's Wit slider, away from its thumb, and swipe straight up to scroll.
+- Right: the page scrolls, and his Wit is still 3. The sliders fill much of the screen, and scrolling is the only way to reach most contestants, or Undo.
+- Seen: the page scrolls, and his Wit is saved as 10, with no message. After a reload, he comes first at an even balance in place of Dame Prudence, and Undo can't take it back. Of 40 upward swipes from random spots among the cards, 22 changed a mark.
+- The weights' sliders do it too. Click Baron Bullion, and scroll from the middle of Wit's slider. His 13, 12, 75 becomes 50, 7, 43, and the offer closes. A bare slider on an empty page does the same in this Chromium.
+
+**2. Ctrl+Z puts text from one contest into another, or from one friend's name into another's.**
+- Input: in The Royal Suitors, open Edit. Select the whole title, press Backspace, and type `Ann`. Open Best in Show from the Contests menu, and press Ctrl+Z.
+- Right: Best in Show is unchanged. README.md says "Work on one contest never harms another", and that Undo goes back only as far as the opening of the contest.
+- Seen: its title is saved as "Best in ShowThe Royal Suitors". Clearing the first quality or the first contestant's name, and typing nothing, gives "CuddlesWit" or "MarmaladeLady Quill" in the same way.
+- With friends Ann and Bo, clear Ann's name, remove her, and press Ctrl+Z. Bo is saved as "BoAnn".
+- Clear the title, choose "Undo", and press Ctrl+Z. The title is "The Royal SuitorsThe Royal Suitors".
+
+### For the owner to decide
+
+README.md allows each of these, and each was seen.
+
+- **Looking at another contest, even in another tab, ends Undo.** Remove Lady Quill, which asks no question, and choose another contest in a second tab. Undo is then disabled in the first, though the second edited nothing.
+- **"Share" during a glide copies a balance that nobody chose.** Click Baron Bullion, and at once choose "Share". The placard offers 13, 12, 75, and the link held 25, 25, 50. "Add a friend" uses the glide's destination.
