@@ -1,5 +1,8 @@
+import random
 import test_tabs { BrowserTab, css, open_blank_tab, wait }
 import ../helpers { crowned, sitter, weights }
+import ../rules/samples
+import ../state/rooms { Room }
 
 with test_tabs
 
@@ -57,4 +60,80 @@ test "a swipe up from a weight's slider leaves the exact balance and its verdict
   tab.click("Weigh them evenly")
   _ = stroke(tab, "Weight of Wit", 0.36, [(0.0, -200.0)])
   expect weights(tab) == ["33⅓%", "33⅓%", "33⅓%"]
+}
+
+// Every slider that's on the page. A new one fails this until it's listed.
+fn sliders(tab: BrowserTab, room: Room) -> List<Text> {
+  show = samples.suitors
+  var labels = show.qualities.map(quality => "Weight of {quality}")
+  if room == :studio {
+    for it in show.contestants {
+      labels += show.qualities.map(quality => "{quality} of {it.name}")
+    }
+  }
+
+  expect tab.count(css("input[type=range], [role=slider]")) == labels.size
+  labels
+}
+
+// The saved contests, and the page's text, thumbs and disabled buttons.
+fn everything(tab: BrowserTab) -> (Text?, Text) { (tab.stored(:unsent, "contests"), tab.screen()) }
+
+test "a swipe that's at least as steep as a diagonal changes nothing, from any part of any slider" {
+  set_time_limit(5m)
+  tab = open_phone()
+  tab.click("Edit")
+  tab.type("Title", "Mine")
+  for button in ["Remove Lady Quill", "Undo"] { tab.click(button) }
+  expect tab.is_enabled("Undo") and tab.is_enabled("Redo")
+
+  room = Room.all[each(0..Room.all.size)]
+  tab.click(room.label)
+  if room is :wall | :scores { tab.click(css("[aria-label^='Flatter Baron Bullion']")) }
+  wait(2s)
+
+  var rng = random.new(1)
+  before = everything(tab)
+  for i, slider in sliders(tab, room) {
+    slant = [1.0, 2.0 * rng.float() - 1.0, 0.0][i % 3]
+    down = (20.0 + 100.0 * rng.float()) * (if rng.below(2) == 0 { 1.0 } else { -1.0 })
+    _ = stroke(tab, slider, rng.float(), [(slant * down.round(), down.round())])
+    expect everything(tab) == before
+  }
+}
+
+test "a finger that has begun to scroll sets nothing, wherever it goes next" {
+  set_time_limit(120s)
+  tab = open_phone()
+  tab.click("Edit")
+  before = everything(tab)
+  for slider in [barons_wit, "Weight of Wit"] {
+    _ = stroke(tab, slider, 0.6, [(4.0, 0.0), (0.0, -60.0), (-100.0, 0.0)])
+    expect everything(tab) == before
+
+    // Nor does a second finger that lands meanwhile, or one whose touch is interrupted.
+    tab.finger_down(slider, 20.0, 12.0)
+    tab.finger_move(slider, 20.0, -30.0)
+    tab.finger_down(slider, 150.0, 12.0, finger: 2)
+    tab.finger_up()
+    tab.finger_move(slider, 150.0, -30.0, finger: 2)
+    tab.finger_up(finger: 2)
+    expect everything(tab) == before
+    tab.finger_down(slider, 150.0, 12.0)
+    tab.cancel_touch()
+    expect everything(tab) == before
+  }
+}
+
+test "a drag that sets off more across than up or down slides, and doesn't scroll" {
+  set_time_limit(120s)
+  tab = open_phone()
+  tab.click("Edit")
+  for (slider, top) in [(barons_wit, "10"), ("Weight of Wit", "100")] {
+    width = tab.bounding_box(slider).width
+    expect stroke(tab, slider, 0.2, [(40.0, -30.0), (0.8 * width, -150.0)]) == 0.0
+    expect tab.value(slider) == top
+  }
+
+  expect weights(tab) == ["100%", "0%", "0%"] and tab.is_enabled("Undo")
 }
