@@ -77,6 +77,10 @@ Ticking "In fives" moves the balance to the nearest round one, as a drag there w
 | An offer in fives still puts its contestant first, or level for first. | Just the same contestants get one, and every other verdict is unchanged. No rival scores more there, and none is level who needn't be, though the lead may be smaller. Of such round balances, it's the nearest to the usual offer. If there's none, it's the usual offer. | That the glide lands on it, and the placard. |
 | The box changes nothing else. | | That drags, sliders and clicks are as before while it's clear, that it leaves contests, panes, friends and the compromise alone, and saving, links and Undo. |
 
+## Changing only what was meant
+
+**Scrolling never changes a contest or the balance.** A finger on a slider sets nothing until it lifts, or has gone 10 pixels. If it has then gone further across than up or down, it slides the thumb and doesn't scroll. Otherwise it only scrolls, wherever it goes next. A tap that stops the page coasting sets nothing.
+
 ## What the brief left open
 
 - A mark is a whole number from 0 to 10. A contest has from 1 to 12 contestants.

@@ -15,9 +15,16 @@ fn open_phone() -> BrowserTab {
   tab
 }
 
+// Scrolls a slider low on the screen, where there's room to swipe either way.
+fn bring_up(tab: BrowserTab, slider: Str) {
+  tab.hover(slider)
+  tab.scroll_by(slider, 0.0, tab.bounding_box(slider).y - 700.0)
+}
+
 // Puts a finger down some fraction of the way along a slider, moves it through points that are
 // measured from there, and lifts it. Returns how far the page scrolled meanwhile.
 fn stroke(tab: BrowserTab, slider: Str, along: F64, path: [(F64, F64)]) -> F64 {
+  bring_up(tab, slider)
   box = tab.bounding_box(slider)
   (x, y) = (along * box.width, box.height / 2.0)
   tab.finger_down(slider, x, y)
@@ -35,6 +42,9 @@ test "a swipe up from a mark's slider only scrolls, and a tap or a drag still se
   tab.click("Edit")
   expect stroke(tab, barons_wit, 0.95, [(0.0, -200.0)]) > 0.0
   expect tab.value(barons_wit) == "3" and tab.is_disabled("Undo")
+
+  // Otherwise the browser would jump back down once the page was long enough again.
+  tab.scroll_by(barons_wit, 0.0, -2000.0)
   tab.reload()
   expect crowned(tab) == ["Dame Prudence"]
 
@@ -96,8 +106,8 @@ test "a swipe that's at least as steep as a diagonal changes nothing, from any p
   before = everything(tab)
   for i, slider in sliders(tab, room) {
     slant = [1.0, 2.0 * rng.float() - 1.0, 0.0][i % 3]
-    down = (20.0 + 100.0 * rng.float()) * (if rng.below(2) == 0 { 1.0 } else { -1.0 })
-    _ = stroke(tab, slider, rng.float(), [(slant * down.round(), down.round())])
+    down = F64(20 + rng.below(40)) * (if rng.below(2) == 0 { 1.0 } else { -1.0 })
+    _ = stroke(tab, slider, rng.float(), [(slant * down, down)])
     expect everything(tab) == before
   }
 }

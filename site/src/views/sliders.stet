@@ -3,6 +3,7 @@ import ../rules/balance { Percent, Quality, whole }
 import ../rules/fives
 import ../state/library
 import ../state/viewing
+import ./range_field { RangeField }
 
 pub view Sliders() {
   <div class="sliders">
@@ -45,15 +46,13 @@ view Slider(quality: Quality) {
   }
 
   <span class="quality">{library.current.quality(quality)}</span>
-  <input
-    type="range"
-    min="0"
+  <RangeField
     max={whole}
     step={@step}
     aria-label="Weight of {library.current.quality(quality)}"
     aria-valuetext="{@weight.exact()}%"
-    value={@rounded}
-    on.input={viewing.slide(quality, value)}
+    stop={@rounded}
+    on.pick={viewing.slide(quality, value)}
     on.keydown={stop_at_thumb(event)}
   />
   <span class="weight">"{@weight.exact()}%"</span>

@@ -5,6 +5,7 @@ import ../portraits/portrait { Portrait }
 import ../rules/contest { Contestant, Name, Subject }
 import ../rules/ranking
 import ../state/library { revise }
+import ./range_field { RangeField }
 
 pub view Studio() {
   live is_full = library.current.contestants.size == contest.max_contestants
@@ -103,13 +104,11 @@ view Easel(sitter: Contestant) {
     <div class="marks">
       for quality in 0..3 {
         <span class="quality">{library.current.quality(quality)}</span>
-        <input
-          type="range"
-          min="0"
+        <RangeField
           max={ranking.top_mark}
           aria-label="{library.current.quality(quality)} of {sitter.label()}"
-          value={sitter.marks[quality]}
-          on.input={revise(:set_mark(sitter.glass, quality, value))}
+          stop={sitter.marks[quality]}
+          on.pick={revise(:set_mark(sitter.glass, quality, value))}
         />
         <span class="mark">"{sitter.marks[quality]}"</span>
       }

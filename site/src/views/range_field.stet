@@ -1,0 +1,67 @@
+// The slider for a mark or a weight. A browser moves a thumb as soon as a finger lands, so this
+// holds that back until it's clear that the finger isn't scrolling.
+import browser
+
+// How far a finger goes, in pixels, before it counts as moving.
+const tap_slack = 10.0
+
+// `stop` is the one under the finger.
+data Landing { x: F64, y: F64, stop: Int, is_page_moving: Bool }
+
+type Finger = lifted | landed(Landing) | sliding | scrolling
+
+fn touch_event(handle: EventHandle) -> TouchEvent? { browser.event_of(handle)?.as<TouchEvent>() }
+
+pub view RangeField(stop: Int, on.pick: Int, ...input) {
+  var finger = Finger.lifted
+
+  fn land(event: TouchEvent) {
+    [touch] = event.target_touches else {
+      @finger = :scrolling
+      return
+    }
+
+    // A touch can't be canceled while the page is scrolling or coasting.
+    is_page_moving = not event.cancelable
+    @finger = :landed(Landing { x: touch.client_x, y: touch.client_y, stop, is_page_moving })
+  }
+
+  fn steer(event: TouchEvent) {
+    :landed(start) = copy @finger else return
+    touch = event.target_touches.first() else return
+    (across, up) = ((touch.client_x - start.x).abs(), (touch.client_y - start.y).abs())
+    if max(across, up) < tap_slack { return }
+
+    // The browser may scroll for a diagonal that its own rounding tips the other way.
+    @finger = if across > up + 1.0 { :sliding } else { :scrolling }
+    if @finger == :sliding { on.pick(start.stop) }
+  }
+
+  fn lift(event: TouchEvent) {
+    if not event.target_touches.is_empty() { return }
+    if @finger is :landed(start) and not start.is_page_moving { on.pick(start.stop) }
+    @finger = :lifted
+  }
+
+  fn hear(value: Int) {
+    match @finger {
+      :lifted | :sliding => on.pick(value)
+      :landed(start) => @finger = :landed(Landing { ..start, stop: value })
+      :scrolling => {}
+    }
+  }
+
+  <input
+    type="range"
+    min="0"
+    style.touch-action="pan-y pinch-zoom"
+    value={stop}
+    on.input={hear(value)}
+    on.touchstart={land(touch_event(event.handle) else return)}
+    on.touchmove={steer(touch_event(event.handle) else return)}
+    on.touchend={lift(touch_event(event.handle) else return)}
+    on.touchcancel={@finger = :lifted}
+    on.pointercancel={if @finger != :lifted { @finger = :scrolling }}
+    ...
+  />
+}
