@@ -1,8 +1,9 @@
 import test_tabs { BrowserTab, css, open_tab, wait }
 import ../helpers {
-  drag_to, friends, from_menu, open_in_fives, open_link, party, placard, shared_address, sitter,
-  title, weights,
+  drag_to, friend, friends, from_menu, open_in_fives, open_link, party, placard, shared_address,
+  sitter, title, weights,
 }
+import ../rules/contest { Contest }
 import ../rules/invitation { Invitation }
 
 with test_tabs
@@ -173,5 +174,68 @@ test "once the box is cleared, a slider shows and moves in whole percentages aga
   tab.click("In fives")
   expect tab.value("Weight of Wit") == "33"
   tab.press_in("Weight of Wit", "left")
+  expect weights(tab) == ["32%", "34%", "34%"]
+}
+
+const wit = "Weight of Wit"
+
+// Where the middle of a thumb is, in pixels from its slider's left end.
+fn thumb(tab: BrowserTab, slider: Str) -> F64 {
+  percent = tab.value(slider).to_float() else panic("a slider holds a number")
+  8.0 + (tab.bounding_box(slider).width - 16.0) * percent / 100.0
+}
+
+fn click_thumb(tab: BrowserTab, slider: Str) {
+  tab.point_at(slider, thumb(tab, slider), 12.0)
+  tab.pointer_down()
+  tab.pointer_up()
+}
+
+test "in fives, a slider goes to the stop that its thumb is on" {
+  set_time_limit(120s)
+  tab = open_link(Contest {
+    ..party,
+    friends: [friend("Ann", [2, 49, 49]), friend("Bo", [98, 1, 1])],
+  })
+
+  tab.set_reduced_motion(true)
+  tab.click("In fives")
+  tab.click("Friends")
+  before = friends(tab)
+
+  for key in ["Home", "PageDown"] {
+    tab.click("Show Ann")
+    tab.press_in("Weight of Looks", "shift+tab")
+    expect tab.is_focused(wit) and weights(tab) == ["2%", "49%", "49%"]
+    tab.press(key)
+    expect weights(tab) == ["0%", "50%", "50%"]
+  }
+
+  tab.click("Show Ann")
+  tab.point_at(wit, thumb(tab, wit), 12.0)
+  tab.pointer_down()
+  tab.point_at(wit, -30.0, 12.0)
+  tab.pointer_up()
+  expect weights(tab) == ["0%", "50%", "50%"]
+
+  for key in ["End", "PageUp"] {
+    tab.click("Show Bo")
+    tab.press_in(wit, key)
+    expect weights(tab) == ["100%", "0%", "0%"]
+  }
+
+  tab.click("Weigh them evenly")
+  click_thumb(tab, wit)
+  expect weights(tab) == ["35%", "35%", "30%"] and friends(tab) == before
+}
+
+test "with the box clear, End takes a weight of 99.8% to 100%" {
+  at = balance.Balance { parts: [998, 1, 1] }
+  tab = open_tab("/#{Invitation { show: party, at }.packed()}")
+  _ = tab.bounding_box(wit)
+  tab.press_in(wit, "End")
+  expect weights(tab) == ["100%", "0%", "0%"]
+  tab.click("Weigh them evenly")
+  tab.press_in(wit, "left")
   expect weights(tab) == ["32%", "34%", "34%"]
 }
