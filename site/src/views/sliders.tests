@@ -239,3 +239,81 @@ test "with the box clear, End takes a weight of 99.8% to 100%" {
   tab.press_in(wit, "left")
   expect weights(tab) == ["32%", "34%", "34%"]
 }
+
+type Pick = home | end | page_down | page_up | left | down | right | up | click | tap | drag
+
+// Uses a slider, and returns the stop that this asks for. The weight is in tenths of a percent.
+fn Pick.make(self, tab: BrowserTab, slider: Str, tenths: Int, step: Int) -> Int {
+  nearest = (tenths + 5 * step) / (10 * step) * step
+  (below, above) = if step == 1 {
+    (nearest - 1, nearest + 1)
+  } else {
+    (5 * (tenths.ceil_div(50) - 1), 5 * (tenths / 50 + 1))
+  }
+
+  (key, stop) = match self {
+    :home => ("Home", 0)
+    :end => ("End", 100)
+    :page_down => ("PageDown", nearest - 10)
+    :page_up => ("PageUp", nearest + 10)
+    :left | :down => (@name, below)
+    :right | :up => (@name, above)
+    :click => {
+      click_thumb(tab, slider)
+      return nearest
+    }
+    :tap | :drag => {
+      x = thumb(tab, slider)
+      tab.finger_down(slider, x, 12.0)
+      is_leftward = nearest < 50
+      if self == :drag {
+        tab.finger_move(slider, if is_leftward { -30.0 } else { x + 60.0 }, 12.0)
+      }
+
+      tab.finger_up()
+      return if self == :tap { nearest } else if is_leftward { 0 } else { 100 }
+    }
+  }
+
+  tab.press_in(slider, key)
+  stop.clamp(0, 100)
+}
+
+test "every key, click, tap and drag sets the stop that it asks for, from between any two" {
+  set_time_limit(5m)
+  is_in_fives = each(true, false)
+  tab = open_real_sliders()
+  if not is_in_fives { tab.click("In fives") }
+
+  for i, tenths in [3, 997, 983, 337] {
+    quality = i % 3
+    var parts: [balance.Part; 3] = [(1000 - tenths) / 3; 3]
+    parts[quality] = tenths
+    parts[(quality + 1) % 3] = 1000 - tenths - (1000 - tenths) / 3
+    at = balance.Balance { parts }
+    for pick in Pick.all {
+      tab.visit("/#{Invitation { show: party, at }.packed()}")
+      stop = pick.make(
+        tab,
+        "Weight of {party.qualities[quality]}",
+        tenths,
+        if is_in_fives { 5 } else { 1 },
+      )
+      expected = if is_in_fives {
+        fives.with_weight(at, quality, stop)
+      } else {
+        at.with_weight(quality, stop)
+      }
+
+      expect (pick, weights(tab)) == (pick, [0, 1, 2].map(it => "{expected.weight(it).exact()}%"))
+    }
+  }
+}
+
+test "picking the stop that a weight is exactly on leaves its offer open" {
+  tab = open_tab("/")
+  tab.set_reduced_motion(true)
+  tab.click(sitter("Baron Bullion"))
+  click_thumb(tab, wit)
+  expect weights(tab) == ["13%", "12%", "75%"] and tab.count(css(".verdict")) == 1
+}
