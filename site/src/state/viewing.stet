@@ -55,13 +55,15 @@ pub fn drag_to(point: Point) {
 
 pub fn slide(quality: Quality, percent: Percent) {
   start = if @sliding is some((moved, before)) and moved == quality { before } else { @weights }
-  move_to(
-    if @is_in_fives {
-      fives.with_weight(start, quality, percent)
-    } else {
-      start.with_weight(quality, percent)
-    }
-  )
+  target = if @is_in_fives {
+    fives.with_weight(start, quality, percent)
+  } else {
+    start.with_weight(quality, percent)
+  }
+
+  // A press that moves nothing leaves an offer open.
+  if target.reduced() == @weights.reduced() and not @is_gliding { return }
+  move_to(target)
   @sliding = (quality, start)
 }
 

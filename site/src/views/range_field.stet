@@ -57,6 +57,8 @@ pub view RangeField(stop: Int, on.pick: Int, ...input) {
     style.touch-action="pan-y pinch-zoom"
     value={stop}
     on.input={hear(value)}
+    // A browser reports no press that leaves the thumb where it is.
+    on.mousedown={if event.button == 0 { on.pick(stop) }}
     on.touchstart={land(touch_event(event.handle) else return)}
     on.touchmove={steer(touch_event(event.handle) else return)}
     on.touchend={lift(touch_event(event.handle) else return)}

@@ -31,15 +31,18 @@ view Slider(quality: Quality) {
   live rounded: Percent =
     @step * (@weight.to_float() / F64(@step)).round().to_int_clamped(0, whole / @step)
 
-  // A weight between two fives has its thumb on one of them, which an arrow key would skip.
+  // A weight between two stops has its thumb on one of them. A browser reports no key that leaves
+  // the thumb at an end, and an arrow key would skip the five that it's on.
   fn stop_at_thumb(event: KeyEvent) {
-    is_in_the_way = match event.key {
-      "ArrowLeft" | "ArrowDown" => F64(@rounded) < @weight.to_float()
-      "ArrowRight" | "ArrowUp" => F64(@rounded) > @weight.to_float()
-      else => false
+    (end, is_on_the_way) = match event.key {
+      "ArrowLeft" | "ArrowDown" => (0, F64(@rounded) < @weight.to_float())
+      "ArrowRight" | "ArrowUp" => (whole, F64(@rounded) > @weight.to_float())
+      "Home" | "PageDown" => (0, false)
+      "End" | "PageUp" => (whole, false)
+      else => return
     }
 
-    if viewing.is_in_fives and is_in_the_way {
+    if @rounded == end or (viewing.is_in_fives and is_on_the_way) {
       event.prevent_default()
       viewing.slide(quality, @rounded)
     }
