@@ -83,6 +83,8 @@ Ticking "In fives" moves the balance to the nearest round one, as a drag there w
 
 **A slider goes to any stop that's picked,** even the one that its thumb is on, and the other weights share the rest as usual. If that leaves the balance just where it was, an offer stays open. Tabbing to a slider moves nothing.
 
+**What's typed or deleted in one contest, or in one name, never turns up in another.** The keyboard's undo and redo reach a field's typing only until Undo or Redo replaces its text, another contest is opened, another tab saves, or a different friend moves into its row.
+
 ## What the brief left open
 
 - A mark is a whole number from 0 to 10. A contest has from 1 to 12 contestants.

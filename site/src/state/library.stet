@@ -7,9 +7,15 @@ import ../rules/contest { Contest }
 import ../rules/editing { Edit }
 import ../rules/shelf
 
+// A friend's id follows them as others come and go, and isn't saved. There's one for each position,
+// so those after the last friend's are spare.
+pub var friend_ids = List.filled_by(contest.max_friends, position => position)
+
+data Version { show: Contest, friend_ids: List<Int> }
+
 // The history is of the open contest alone. It's dropped if another tab saves, since undoing would
 // erase that tab's work.
-var history = undo.History<Contest>.new()
+var history = undo.History<Version>.new()
 var last_edit: Edit? = none
 
 // Counts the times that a contest has been opened. Another tab's save is one of them, since nothing
@@ -27,6 +33,7 @@ live store =
 pub live contests = @store.value.contests
 pub live open = @store.value.open
 pub live current = @store.value.current()
+live version = Version { show: @current, friend_ids: @friend_ids }
 pub live field = @current.field()
 pub live compromises = compromise.chosen(@field, @current.balances())
 pub live can_undo = @history.can_undo()
@@ -74,8 +81,9 @@ pub fn revise(change: Edit) {
   if revised == @current { return }
 
   is_same_step = @last_edit is some(previous) and change.continues(previous)
-  if not is_same_step { @history.record(@current) }
+  if not is_same_step { @history.record(@version) }
   @last_edit = change
+  if change is :friends(:remove(position)) { @friend_ids.push(@friend_ids.remove(position)) }
   save(revised)
 }
 
@@ -83,18 +91,19 @@ pub fn revise(change: Edit) {
 pub fn end_step() { @last_edit = none }
 
 pub fn undo_edit() {
-  var restored = copy @current
+  var restored = copy @version
   if @history.undo(edit restored) { put_back(restored) }
 }
 
 pub fn redo_edit() {
-  var restored = copy @current
+  var restored = copy @version
   if @history.redo(edit restored) { put_back(restored) }
 }
 
-fn put_back(restored: Contest) {
+fn put_back(restored: Version) {
   end_step()
-  save(restored)
+  @friend_ids = restored.friend_ids
+  save(restored.show)
 }
 
 // What's saved may be newer than what's on show, if this tab hasn't heard from another yet.

@@ -4,8 +4,9 @@ import ../rules/contest { Friend, max_friends }
 import ../rules/ranking
 import ../state/library { revise }
 import ../state/viewing
+import ./name_field { NameField }
 import ./settlement { Outcome, Settlement }
-import ./studio { NameField, UndoButtons }
+import ./studio { UndoButtons }
 
 pub view FriendsRoom() {
   live friends = library.current.friends
@@ -58,6 +59,7 @@ view FriendRow(position: Size, friend: Friend) {
     <span class="position" aria-hidden="true">"{position + 1}"</span>
     <NameField
       name={friend.name}
+      owner={library.friend_ids[position]}
       id="friend-{position}"
       class="name-field"
       aria-label="Name of friend {position + 1}"

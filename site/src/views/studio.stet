@@ -2,9 +2,10 @@
 import icons { Icon }
 import widgets/menus
 import ../portraits/portrait { Portrait }
-import ../rules/contest { Contestant, Name, Subject }
+import ../rules/contest { Contestant, Subject }
 import ../rules/ranking
 import ../state/library { revise }
+import ./name_field { NameField }
 import ./range_field { RangeField }
 
 pub view Studio() {
@@ -71,16 +72,6 @@ view Settings() {
       </label>
     }
   </div>
-}
-
-pub view NameField(name: Str, on.rename: Name, ...input) {
-  <input
-    autocomplete="off"
-    maxlength={contest.max_name_length}
-    value={name}
-    on.input={on.rename(Name.of(value) else return)}
-    ...
-  />
 }
 
 view Easel(sitter: Contestant) {
