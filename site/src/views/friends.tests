@@ -180,3 +180,16 @@ test "if two tabs remove a friend at once, the second is refused, and nobody els
   expect friends(tab) == [bo, cy]
   expect tab.is_visible("Another tab changed this contest first, so your last change wasn't made.")
 }
+
+test "a double click on Remove removes one friend, and presses a second apart remove one each" {
+  tab = open_party()
+  tab.double_click("Remove Ann")
+  expect friends(tab) == [bo, cy]
+  tab.click("Undo")
+  expect friends(tab) == [ann, bo, cy]
+
+  tab.click("Remove Ann")
+  wait(1s)
+  tab.click("Remove Bo")
+  expect friends(tab) == [cy]
+}
