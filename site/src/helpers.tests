@@ -1,10 +1,12 @@
 // Steps and questions that the page's tests share.
+import json
 import test_tabs { BrowserTab, css, open_tab }
 import ./rules/balance { Balance }
 import ./rules/contest { Contest, Contestant, Friend, Glass }
 import ./rules/invitation { Invitation }
 import ./rules/ranking { Marks }
 import ./rules/samples
+import ./rules/shelf { Shelf }
 
 pub fn weights(tab: BrowserTab) -> List<Text> { tab.texts(css(".weight")) }
 
@@ -42,6 +44,10 @@ pub fn placard(tab: BrowserTab) -> List<Text> { tab.texts(css(".placard h3, .pla
 pub fn from_menu(tab: BrowserTab, item: Str) {
   tab.click("Contests")
   tab.click(item)
+}
+
+pub fn saved(tab: BrowserTab) -> Shelf {
+  json.decode<Shelf>(tab.stored(:unsent, "contests") else panic("nothing is saved"))
 }
 
 pub fn title(tab: BrowserTab) -> Text { tab.texts(css(".exhibit h2")).join("|") }

@@ -1,7 +1,7 @@
 import codec
 import json
 import test_tabs { BrowserTab, css, open_blank_tab, open_tab, wait }
-import ../helpers { from_menu, title, weights }
+import ../helpers { from_menu, saved, title, weights }
 import ../rules/balance
 import ../rules/contest { Contest }
 import ../rules/editing
@@ -10,10 +10,6 @@ import ../rules/samples
 import ../rules/shelf { Shelf }
 
 with test_tabs
-
-fn saved(tab: BrowserTab) -> Shelf {
-  json.decode<Shelf>(tab.stored(:unsent, "contests") else panic("nothing is saved"))
-}
 
 // Saves as another tab would, if this one was frozen or hadn't had the news yet.
 fn save_unheard(tab: BrowserTab, theirs: Shelf) {

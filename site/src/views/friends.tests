@@ -1,7 +1,8 @@
 import json
 import test_tabs { BrowserTab, css, open_tab, wait }
 import ../helpers {
-  crowned, friend, friends, from_menu, open_link, party, point_at, shared_address, sitter, weights,
+  crowned, friend, friends, from_menu, open_link, party, point_at, saved, shared_address, sitter,
+  weights,
 }
 import ../rules/contest { Contest }
 import ../rules/shelf { Shelf }
@@ -191,5 +192,67 @@ test "a double click on Remove removes one friend, and presses a second apart re
   tab.click("Remove Ann")
   wait(1s)
   tab.click("Remove Bo")
+  expect friends(tab) == [cy]
+}
+
+type Press = click | tap | enter
+
+// Presses whatever is now at a point of the page, or has the focus.
+fn Press.make(self, tab: BrowserTab, x: F64, y: F64) {
+  match self {
+    :click => {
+      tab.point_at(css("html"), x, y)
+      tab.pointer_down()
+      tab.pointer_up()
+    }
+    :tap => {
+      tab.finger_down(css("html"), x, y)
+      tab.finger_up()
+    }
+    :enter => tab.press("enter")
+  }
+}
+
+// Presses a button, and after a gap presses again without looking.
+fn Press.twice(self, tab: BrowserTab, button: Str, gap: Duration) {
+  tab.focus(button)
+  box = tab.bounding_box(button)
+  page = tab.bounding_box(css("html"))
+  (x, y) = (box.x + box.width / 2.0, box.y + box.height / 2.0)
+  @make(tab, x, y - page.y)
+  wait(gap)
+  @make(tab, x, y - tab.bounding_box(css("html")).y)
+}
+
+test "two quick presses of any Remove take just the one who was named, and one Undo brings them back" {
+  set_time_limit(5m)
+  (press, width) = each((Press.click, 1280), (Press.tap, 390), (Press.enter, 1280))
+  tab = open_party()
+  tab.resize(width, 800)
+  for (room, names) in [
+    ("Friends", ["Ann", "Bo", "Cy"]),
+    ("Edit", ["Lady Quill", "Baron Bullion", "Lord Dreary"]),
+  ] {
+    tab.click(room)
+    for name in names {
+      for gap in [60ms, 150ms, 300ms] {
+        press.twice(tab, "Remove {name}", gap)
+        expect saved(tab).current() == Contest {
+          ..party,
+          friends: party.friends.filter(it => it.name != name),
+          contestants: party.contestants.filter(it => it.name != name),
+        }
+
+        wait(1s)
+        tab.click("Undo")
+        expect saved(tab).current() == party and tab.is_disabled("Undo")
+      }
+    }
+  }
+}
+
+test "presses of any kind that are a second apart remove a friend each" {
+  tab = open_party()
+  Press.all[each(0..3)].twice(tab, "Remove Ann", 1s)
   expect friends(tab) == [cy]
 }

@@ -1,11 +1,9 @@
-import json
 import test_tabs { BrowserTab, css, open_tab }
-import ../helpers { friend, friends, from_menu, party, title }
+import ../helpers { friend, friends, from_menu, party, saved, title }
 import ../rules/contest { Contest }
 import ../rules/editing
 import ../rules/invitation { Invitation }
 import ../rules/samples
-import ../rules/shelf { Shelf }
 import ../rules/balance
 
 with test_tabs
@@ -19,10 +17,6 @@ fn open_real_fields(room: Str, address: Str = "/") -> BrowserTab {
 }
 
 fn link_to(show: Contest) -> Text { "/#{Invitation { show, at: balance.even }.packed()}" }
-
-fn saved(tab: BrowserTab) -> Shelf {
-  json.decode<Shelf>(tab.stored(:unsent, "contests") else panic("nothing is saved"))
-}
 
 fn clear(tab: BrowserTab, field: Str) {
   tab.press_in(field, "ctrl+a")
