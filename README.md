@@ -85,6 +85,8 @@ Ticking "In fives" moves the balance to the nearest round one, as a drag there w
 
 **What's typed or deleted in one contest, or in one name, never turns up in another.** The keyboard's undo and redo reach a field's typing only until Undo or Redo replaces its text, another contest is opened, another tab saves, or a different friend moves into its row.
 
+**A double press of a friend's "Remove" removes one friend.** A second click, tap or key at the same spot within half a second is ignored, whoever's button is there by then.
+
 ## What the brief left open
 
 - A mark is a whole number from 0 to 10. A contest has from 1 to 12 contestants.

@@ -8,8 +8,31 @@ import ./name_field { NameField }
 import ./settlement { Outcome, Settlement }
 import ./studio { UndoButtons }
 
+// Two presses that are this close together are one double click. Rows are further apart.
+const double_press_ms = 500.0
+const double_press_pixels = 44.0
+
+// A press of "Remove", and how many friends it left. A key's press is at the top of the window.
+data Removal { at_ms: F64, y: F64, friends_left: Size }
+
 pub view FriendsRoom() {
   live friends = library.current.friends
+  var last_removal: Removal? = none
+
+  // Another friend's button takes the place of this one, under the rest of a double click.
+  fn remove_friend(position: Size, press: PointerEvent) {
+    is_repeat = @last_removal is some(last)
+      and last.friends_left == @friends.size
+      and press.time_stamp - last.at_ms < double_press_ms
+      and (press.client_y - last.y).abs() < double_press_pixels
+
+    if not is_repeat { revise(:friends(:remove(position))) }
+    @last_removal = Removal {
+      at_ms: press.time_stamp,
+      y: press.client_y,
+      friends_left: @friends.size,
+    }
+  }
 
   fn add_friend() {
     revise(:friends(:add(viewing.intended)))
@@ -31,7 +54,11 @@ pub view FriendsRoom() {
     } else {
       <ol>
         for position, friend in @friends key position {
-          <FriendRow position={position} friend={friend}/>
+          <FriendRow
+            position={position}
+            friend={friend}
+            on.remove={remove_friend(position, value)}
+          />
         }
       </ol>
     }
@@ -45,7 +72,7 @@ pub view FriendsRoom() {
   </div>
 }
 
-view FriendRow(position: Size, friend: Friend) {
+view FriendRow(position: Size, friend: Friend, on.remove: PointerEvent) {
   show = library.current
   name = friend.label(position)
   favorites = ranking.favorites(library.field, friend.at)
@@ -87,11 +114,7 @@ view FriendRow(position: Size, friend: Friend) {
       >
         "Take this balance"
       </button>
-      <button
-        class="ghost small"
-        aria-label="Remove {name}"
-        on.click={revise(:friends(:remove(position)))}
-      >
+      <button class="ghost small" aria-label="Remove {name}" on.click={on.remove(event)}>
         "Remove"
       </button>
     </div>

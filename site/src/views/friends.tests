@@ -236,7 +236,13 @@ test "two quick presses of any Remove take just the one who was named, and one U
     tab.click(room)
     for name in names {
       for gap in [60ms, 150ms, 300ms] {
-        press.twice(tab, "Remove {name}", gap)
+        // A contestant's button relies on the browser's count of clicks, which only this step sets.
+        if room == "Edit" and press == :click {
+          tab.double_click("Remove {name}")
+        } else {
+          press.twice(tab, "Remove {name}", gap)
+        }
+
         expect saved(tab).current() == Contest {
           ..party,
           friends: party.friends.filter(it => it.name != name),
@@ -255,4 +261,12 @@ test "presses of any kind that are a second apart remove a friend each" {
   tab = open_party()
   Press.all[each(0..3)].twice(tab, "Remove Ann", 1s)
   expect friends(tab) == [cy]
+}
+
+test "a double click removes one friend though the page shrinks and brings down the row above" {
+  set_time_limit(120s)
+  tab = open_at_last_friend(1280, 800)
+  tab.scroll_by("Show Friend 8", 0.0, 2000.0)
+  Press.click.twice(tab, "Remove Friend 7", 150ms)
+  expect friends(tab).size == 7
 }
