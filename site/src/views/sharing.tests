@@ -1,8 +1,12 @@
 import codec
 import json
 import test_tabs { BrowserTab, css, open_tab }
-import ../helpers { crowned, friends, from_menu, open_link, party, shared_address, title, weights }
+import ../helpers {
+  crowned, friends, from_menu, open_link, party, saved, shared_address, title, weights,
+}
 import ../rules/balance
+import ../rules/contest
+import ../rules/samples
 
 with test_tabs
 
@@ -81,4 +85,19 @@ test "if the browser won't copy a link, it's shown in a box, and works"
   expect weights(open_tab("/#{fragment else ""}", browser: "friend")) == ["60%", "20%", "20%"]
   tab.click("Done")
   expect not tab.is_visible("Copy this link")
+}
+
+test "names in any script are saved and shared just as they were typed" {
+  qualities: [contest.Name; 3] =
+    each(["ذكاء", "جمال", "ثروة"], ["שכל", "\u{2069}יופי", "\u{202e}ממון"])
+  tab = open_tab("/")
+  tab.click("Edit")
+  for i, ordinal in ["First", "Second", "Third"] { tab.type("{ordinal} quality", qualities[i]) }
+  guest = open_tab(shared_address(tab), browser: "guest")
+  for it in [tab, guest] {
+    expect saved(it).current() == contest.Contest { ..samples.suitors, qualities }
+  }
+
+  guest.click("Edit")
+  expect guest.value("Second quality") == qualities[1]
 }
