@@ -69,7 +69,9 @@ test "the compromise follows each edit, and needn't have territory" {
   tab.click("Undo")
   expect outcome(tab) == prudence
   before = friends(tab)
-  for name in ["Bo", "Cy"] { tab.click("Remove {name}") }
+  tab.click("Remove Bo")
+  wait(1s)
+  tab.click("Remove Cy")
   expect outcome(tab) == "" and rosettes(tab).is_empty()
   for _ in 0..2 { tab.click("Undo") }
   expect friends(tab) == before and before.size == 3 and outcome(tab) == prudence
