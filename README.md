@@ -87,6 +87,8 @@ Ticking "In fives" moves the balance to the nearest round one, as a drag there w
 
 **A double press of a friend's "Remove" removes one friend.** A second click, tap or key at the same spot within half a second is ignored, whoever's button is there by then.
 
+**A title or a name reads in its own direction,** which is that of its first letter, and leaves what's around it in order. One that's cut short loses its end. What's saved and shared is just what was typed.
+
 ## What the brief left open
 
 - A mark is a whole number from 0 to 10. A contest has from 1 to 12 contestants.

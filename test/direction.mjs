@@ -112,6 +112,10 @@ const kinds = [
   { make: (letter) => `x\u2069\u202eAnn${letter}` },
 ];
 
+// These keep the earlier names too, since their titles are still in the menu.
+const [names, leftward] = [[], []];
+const expectOrder = async () => assert.deepEqual(await call("disorders", names, leftward), []);
+
 for (const { make, isLeftward } of kinds) {
   const made = [..."אבגדהוזחטיכלמנסע"].map(make);
   const [title, ...rest] = made;
@@ -122,9 +126,8 @@ for (const { make, isLeftward } of kinds) {
   const friends = [[7, 2, 1], [1, 1, 1], [1, 2, 7]].map((parts, i) => ({ name: rest[9 + i], at: { parts } }));
 
   // A mark that closes nothing needn't be kept in what's shown.
-  const names = [...made, ...made.map((name) => name.replace("\u2069", ""))];
-  const expectOrder = async () =>
-    assert.deepEqual(await call("disorders", names, isLeftward ? names : []), []);
+  names.push(...made, ...made.map((name) => name.replace("\u2069", "")));
+  if (isLeftward) leftward.push(...made);
 
   // The first of these gives the title a number in the menu.
   await openContest(title, qualities, cast, []);

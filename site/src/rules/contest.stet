@@ -2,6 +2,7 @@
 // balance that each friend would choose.
 import unicode
 import ./balance { Balance, Quality }
+import ./direction { isolated }
 import ./ranking { Marks }
 
 // Each contestant has a color of glass to themselves, which also identifies them.
@@ -80,7 +81,7 @@ pub fn Contest.balances(self) -> List<Balance> {
 
 // Lists some contestants in a sentence, as in "Ada, Bo and Cy".
 pub fn Contest.names(self, which: [Size]) -> Text {
-  listed(which.map(who => @contestants[who].label()))
+  listed(which.map(who => isolated(@contestants[who].label())))
 }
 
 pub fn listed(items: [Text]) -> Text {

@@ -3,6 +3,7 @@ import ./balance { Balance }
 import ./blend { Blend }
 import ./compromise
 import ./contest { Contest, listed }
+import ./direction { isolated }
 import ./fives
 import ./fraction { Fraction }
 import ./ranking { Marks, Standing }
@@ -30,9 +31,10 @@ pub fn outcome(show: Contest, at: Balance) -> Text {
 }
 
 fn flattery(show: Contest, who: Size, at: Balance) -> Notice {
-  name = show.contestants[who].label()
+  name = show.names([who])
   is_tied = ranking.standing_of(who, show.field(), at).is_tied
-  weights = [0, 1, 2].map(quality => "{show.quality(quality)} for {at.weight(quality).exact()}%")
+  weights =
+    [0, 1, 2].map(quality => "{isolated(show.quality(quality))} for {at.weight(quality).exact()}%")
   Notice {
     heading: if is_tied { "{name} is second to none" } else { "{name} is plainly the best" },
     body: "Simply count {listed(weights)}. Then {outcome(show, at)}",
@@ -82,7 +84,7 @@ fn outflanking(show: Contest, who: Size, mixture: Blend) -> Text {
 
   margins = [0, 1, 2].map(quality => {
     blended = mixture.mark(quality, show.field()).exact()
-    "{show.quality(quality)} ({blended} to {show.contestants[who].marks[quality]})"
+    "{isolated(show.quality(quality))} ({blended} to {show.contestants[who].marks[quality]})"
   })
 
   "A blend of {listed(recipe)} would win on {listed(margins)}, so one of them is always ahead."
@@ -101,7 +103,7 @@ pub fn obstacle(show: Contest, who: Size, answer: Verdict, at: Balance) -> Text 
 
 pub fn remedy(show: Contest, who: Size) -> Text {
   needs = [0, 1, 2].map(quality => {
-    "{verdict.mark_needed(show.field()[who], quality, show.field())} for {show.quality(quality)}"
+    "{verdict.mark_needed(show.field()[who], quality, show.field())} for {isolated(show.quality(quality))}"
   })
 
   "To have a chance, {show.names([who])} would need {needs[0]}, {needs[1]} or {needs[2]}."

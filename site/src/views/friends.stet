@@ -1,6 +1,7 @@
 // The balance that each friend would choose.
 import icons { Icon }
 import ../rules/contest { Friend, max_friends }
+import ../rules/direction { isolated }
 import ../rules/ranking
 import ../state/library { revise }
 import ../state/viewing
@@ -96,7 +97,7 @@ view FriendRow(position: Size, friend: Friend, on.remove: PointerEvent) {
     <p class="leaning">
       for quality in 0..3 {
         <span>
-          "{show.quality(quality)} "
+          "{isolated(show.quality(quality))} "
           <span class="percent">"{friend.at.weight(quality).exact()}%"</span>
         </span>
       }

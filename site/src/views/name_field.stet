@@ -19,6 +19,7 @@ pub view NameField(name: Name, owner: Int = 0, on.rename: Name, ...input) {
 
   <input
     key={(library.openings, owner, @replacements)}
+    dir="auto"
     autocomplete="off"
     autofocus={@has_focus}
     maxlength={contest.max_name_length}

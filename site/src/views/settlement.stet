@@ -1,6 +1,7 @@
 // Who the compromise is, and a table of what each friend gives up for each contestant.
 import extra/data_table { Column, column }
 import ../rules/contest { Friend }
+import ../rules/direction { isolated }
 import ../rules/ledger { Amount }
 import ../rules/wording
 import ../state/library
@@ -24,7 +25,7 @@ pub view Settlement() {
 fn friend_columns(friends: [Friend]) -> List<Column> {
   List.filled_by(
     friends.size,
-    i => column("{i}", friends[i].label(i), numeric: true, has_data: false),
+    i => column("{i}", isolated(friends[i].label(i)), numeric: true, has_data: false),
   )
 }
 
@@ -46,7 +47,7 @@ view Concessions() {
       if field.to_int() is some(position) {
         if row.amounts.get(position) is some(amount) { <GivenUp amount={amount}/> }
       } else {
-        "{@table.cell_text(row, field)}"
+        <bdi>{@table.cell_text(row, field)}</bdi>
       }
     }
   </data_table.Table>

@@ -48,7 +48,7 @@ view Slider(quality: Quality) {
     }
   }
 
-  <span class="quality">{library.current.quality(quality)}</span>
+  <span class="quality" dir="auto">{library.current.quality(quality)}</span>
   <RangeField
     max={whole}
     step={@step}

@@ -24,5 +24,5 @@
 .picker::after { display: none }
 
 .marks { display: grid; grid-column: 1 / -1; grid-template-columns: fit-content(40%) 1fr 1.2em; gap: 0 8px; align-items: center; font-size: 0.9rem }
-.quality { overflow: hidden; text-overflow: ellipsis; white-space: nowrap }
+.quality { overflow: hidden; text-align: left; text-overflow: ellipsis; white-space: nowrap }
 .mark { color: var(--gold); font-variant-numeric: lining-nums; text-align: end }

@@ -94,7 +94,7 @@ view Easel(sitter: Contestant) {
     </button>
     <div class="marks">
       for quality in 0..3 {
-        <span class="quality">{library.current.quality(quality)}</span>
+        <span class="quality" dir="auto">{library.current.quality(quality)}</span>
         <RangeField
           max={ranking.top_mark}
           aria-label="{library.current.quality(quality)} of {sitter.label()}"

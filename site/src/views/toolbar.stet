@@ -2,6 +2,7 @@
 import icons { Icon }
 import widgets/dialog
 import widgets/menus
+import ../rules/direction { isolated }
 import ../rules/editing
 import ../rules/samples
 import ../rules/shelf
@@ -19,7 +20,8 @@ action delete_contest() {
   skip if running
 
   unwanted = copy library.current
-  if await dialog.confirm("Delete “{unwanted.label()}”?", accept: "Delete", is_destructive: true) {
+  question = "Delete “{isolated(unwanted.label())}”?"
+  if await dialog.confirm(question, accept: "Delete", is_destructive: true) {
     library.discard(unwanted)
   }
 }
@@ -40,8 +42,10 @@ view ContestMenu() {
   <menus.Menu>
     view label() { "Contests" <Icon name={icons.chevron_down}/> }
     for position, name in shelf.menu_labels(library.contests) key position {
+      title = library.contests[position].label()
       <menus.RadioItem checked={position == library.open} on.click={library.choose(position)}>
-        {name}
+        // A label is its title and perhaps a number. Marks before it would spoil finding it by key.
+        <span><bdi style.display="inline-block">{title}</bdi>{name[title.size..]}</span>
       </menus.RadioItem>
     }
     <hr/>

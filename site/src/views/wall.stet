@@ -71,7 +71,7 @@ view Framed(sitter: Contestant, spot: Spot) {
     if is_compromise { <Rosette/> }
     if viewing.blockers.has(standing.who) { <span class="ribbon">"In the way"</span> }
     <span class="plate">
-      <span class="name"><span>{sitter.label()}</span></span>
+      <span class="name" dir="auto"><span>{sitter.label()}</span></span>
       <span class="standing">"{standing.label()} · {standing.score.exact()}"</span>
     </span>
   </button>

@@ -27,16 +27,17 @@ foreignObject { pointer-events: none }
 .casing { stroke: #1a1220; stroke-width: 0.3em }
 .pole { stroke: #fff; stroke-width: 0.14em }
 .flag {
+  display: flex;
   overflow: hidden;
   padding: 0.05em 0.7em 0 0.3em;
   margin-inline: 2px;
   clip-path: polygon(0 0, 100% 0, calc(100% - 0.45em) 50%, 100% 100%, 0 100%);
   background: #fffdf6;
   color: #1a1220;
-  text-overflow: ellipsis;
 }
 .leftward .flag { padding-inline: 0.7em 0.3em; clip-path: polygon(0 0, 100% 0, 100% 100%, 0 100%, 0.45em 50%) }
-.flag b { color: #8a1a2e }
+.flag b { color: #8a1a2e; white-space: pre }
+.flag bdi { overflow: hidden; text-overflow: ellipsis }
 
 .pane { filter: brightness(0.84); transition: filter 0.25s }
 .pane.lit { filter: brightness(1.16) saturate(1.25) }

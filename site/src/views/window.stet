@@ -121,7 +121,9 @@ view Corners(top: Str, children: view()) {
 
 // A long name is set smaller, so that it seldom has to be cut short.
 view Corner(name: Str) {
-  <span class="corner" style.font-size="{min(27, 520 / max(name.char_count(), 1))}px">{name}</span>
+  <span class="corner" dir="auto" style.font-size="{min(27, 520 / max(name.char_count(), 1))}px">
+    {name}
+  </span>
 }
 
 // A corner's weight, which shows only where the sliders are far from the glass.
@@ -195,8 +197,8 @@ view Callout(pin: Pin) {
     <line x1={foot.x} y1={foot.y} x2={joint.x} y2={joint.y}/>
     <Lettered sign={pin.sign}>
       for who in pin.owners {
-        <span class="tag" style.border-bottom-color={color_of(who)}>
-          {library.current.names([who])}
+        <span class="tag" dir="auto" style.border-bottom-color={color_of(who)}>
+          {library.current.contestants[who].label()}
         </span>
       }
     </Lettered>
@@ -214,7 +216,7 @@ view Flags(planted: [Sign]) {
         <span class="flag">
           // The number tells apart names that are the same, or are cut short alike.
           if name != "Friend {position + 1}" { <b>"{position + 1} "</b> }
-          {name}
+          <bdi>{name}</bdi>
         </span>
       </Lettered>
     }
