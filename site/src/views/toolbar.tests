@@ -38,6 +38,16 @@ test "if two tabs delete the same contest at once, no other is lost" {
   expect one.texts(css("[role=menuitemradio]")) == ["Best in Show", "The Finest Town"]
 }
 
+test "a deletion is refused, with a message, if another tab changes the contest during the question" {
+  (one, other) = (open_tab("/"), open_tab("/"))
+  from_menu(one, "Delete this contest")
+  other.click("Edit")
+  other.type("Title", "Theirs")
+  one.click("Delete")
+  expect title(one) == "Theirs"
+  expect one.is_visible("Another tab changed this contest first, so your last change wasn't made.")
+}
+
 test "saved data that's damaged gives way to the samples" {
   tab = open_tab("/")
   tab.store(each(:unsent, :local), "contests", `{"contests":[],"open":0}`)
