@@ -35,6 +35,7 @@ test "a change is refused, with a message, if another tab has just changed or de
   tab = open_tab("/")
   tab.click("Edit")
   tab.type("Title", "Mine")
+  for button in ["Add a contestant", "Undo"] { tab.click(button) }
   var theirs = saved(tab)
   if each(true, false) {
     expect theirs.replace(theirs.current(), Contest { ..theirs.current(), title: "Theirs" })
@@ -43,7 +44,9 @@ test "a change is refused, with a message, if another tab has just changed or de
   }
 
   save_unheard(tab, theirs)
-  tab.click(each("Remove Lady Quill", "Undo"))
+  change = each("Remove Lady Quill", "Undo", "Redo", "Delete")
+  if change == "Delete" { from_menu(tab, "Delete this contest") }
+  tab.click(change)
   expect saved(tab) == theirs and title(tab) == theirs.current().title
   expect tab.is_visible("Another tab changed this contest first, so your last change wasn't made.")
   expect tab.is_disabled("Undo") and tab.is_disabled("Redo")
