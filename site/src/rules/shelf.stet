@@ -52,18 +52,21 @@ pub fn Shelf.replace(edit self, seen: Contest, revised: Contest) -> Bool {
   true
 }
 
-// The last contest stays, so that there's something to show.
-pub fn Shelf.discard(edit self, unwanted: Contest) {
+// The last contest stays, so that there's something to show. Returns false if none goes.
+pub fn Shelf.discard(edit self, unwanted: Contest) -> ignorable Bool {
+  claim result == (@contests.size < old @contests.size)
+
   // At most one contest goes, and it's never one that differs from the unwanted one.
   claim @contests.size
     == old @contests.size
       - if old @contests.has(unwanted) and old @contests.size > 1 { 1 } else { 0 }
   claim every kept in old @contests { kept == unwanted or @contests.has(kept) }
 
-  position = @contests.find(unwanted) else return
-  if @contests.size == 1 { return }
+  position = @contests.find(unwanted) else return false
+  if @contests.size == 1 { return false }
   @open = max(position, 1) - 1
   @contests.remove(position)
+  true
 }
 
 // What the menu calls each contest. A repeated title gets the lowest number, from 2, that doesn't

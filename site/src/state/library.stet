@@ -72,7 +72,7 @@ pub fn admit(arrival: Contest) {
 
 pub fn discard(unwanted: Contest) {
   open_afresh()
-  @store.change(it => it.discard(unwanted))
+  if not @store.change(it => it.discard(unwanted)) { report_refusal() }
 }
 
 pub fn revise(change: Edit) {
@@ -109,7 +109,9 @@ fn put_back(restored: Version) {
 // What's saved may be newer than what's on show, if this tab hasn't heard from another yet.
 fn save(revised: Contest) {
   seen = copy @current
-  if not @store.change(it => it.replace(seen, revised)) {
-    toasts.show("Another tab changed this contest first, so your last change wasn't made.")
-  }
+  if not @store.change(it => it.replace(seen, revised)) { report_refusal() }
+}
+
+fn report_refusal() {
+  toasts.show("Another tab changed this contest first, so your last change wasn't made.")
 }
