@@ -15,7 +15,7 @@ It's written in Stet, whose pages are experimental, and it has been tried only i
 
     stet run --watch    # serves it at http://127.0.0.1:8080
     stet test           # runs the tests, some of them in Chromium
-    stet test --scripts # also kills a Chromium, to see that a contest outlasts it
+    stet test --scripts # also crashes a Chromium, and measures where names are drawn
     stet prove          # proves the claims
     stet release        # writes the site to site/dist
 
@@ -89,6 +89,8 @@ Ticking "In fives" moves the balance to the nearest round one, as a drag there w
 
 **A title or a name reads in its own direction,** which is that of its first letter, and leaves what's around it in order. One that's cut short loses its end. What's saved and shared is just what was typed.
 
+These five rules are only tested, and none is proved. Touch is emulated, and no real phone has been tried. The tap that stops a coasting page has no test, since a test tab doesn't coast.
+
 ## What the brief left open
 
 - A mark is a whole number from 0 to 10. A contest has from 1 to 12 contestants.
@@ -117,4 +119,6 @@ Ticking "In fives" moves the balance to the nearest round one, as a drag there w
 
 In site/src, rules/ has the plain functions and their claims, state/ has the vars, views/ has the page, and portraits/ has the paintings. Begin with rules/balance.stet, ranking.stet, territory.stet, verdict.stet, compromise.stet and fives.stet. The longer proofs are in rules/proofs/, where fences.stet has the geometry that shows why the searches for corners and for blends miss nothing.
 
-The page uses Stet's look, icons, tabs, menus, dialog, toasts, data_table and undo. It leaves out tooltips, since nearly every control has words on it, and a pane's name is an SVG title. The editor is a form of cards and not data_table's grid, so that a mark can be slid while the glass changes.
+Every slider is a `RangeField`, and every field for a name is a `NameField`. A name that's shown among other words goes through `direction.isolated`, and one that's by itself has `dir="auto"` or a `<bdi>`.
+
+The page uses Stet's look, icons, tabs, menus, dialog, toasts, data_table and undo. It leaves out tooltips, since nearly every control has words on it, and a pane's name is an SVG title. The editor is a form of cards and not data_table's grid, so that a mark can be slid while the glass changes. The sliders are the browser's own, since range_slider has two thumbs, and extra/gestures is for a surface that never scrolls the page.
