@@ -79,7 +79,7 @@ Ticking "In fives" moves the balance to the nearest round one, as a drag there w
 
 ## Changing only what was meant
 
-**Scrolling never changes a contest or the balance.** A finger on a slider sets nothing until it lifts, or has gone 10 pixels. If it has then gone further across than up or down, it slides the thumb and doesn't scroll. Otherwise it only scrolls, wherever it goes next. A tap that stops the page coasting sets nothing.
+**Scrolling never changes a contest or the balance.** A finger on a slider sets nothing until it lifts, or has gone 10 pixels (up to 15, if the browser is slow to say). If it has then gone further across than up or down, it slides the thumb and doesn't scroll. Otherwise it only scrolls, wherever it goes next. A tap that stops the page coasting sets nothing.
 
 **A slider goes to any stop that's picked,** even the one that its thumb is on, and the other weights share the rest as usual. If that leaves the balance just where it was, an offer stays open. Tabbing to a slider moves nothing.
 

@@ -6,7 +6,7 @@ import browser
 const tap_slack = 10.0
 
 // `stop` is the one under the finger.
-data Landing { x: F64, y: F64, stop: Int, is_page_moving: Bool }
+data Landing { id: Int, x: F64, y: F64, stop: Int, is_page_moving: Bool }
 
 type Finger = lifted | landed(Landing) | sliding | scrolling
 
@@ -23,12 +23,18 @@ pub view RangeField(stop: Int, on.pick: Int, ...input) {
 
     // A touch can't be canceled while the page is scrolling or coasting.
     is_page_moving = not event.cancelable
-    @finger = :landed(Landing { x: touch.client_x, y: touch.client_y, stop, is_page_moving })
+    @finger = :landed(Landing {
+      id: touch.identifier,
+      x: touch.client_x,
+      y: touch.client_y,
+      stop,
+      is_page_moving,
+    })
   }
 
   fn steer(event: TouchEvent) {
     :landed(start) = copy @finger else return
-    touch = event.target_touches.first() else return
+    touch = event.changed_touches.first_where(it => it.identifier == start.id) else return
     (across, up) = ((touch.client_x - start.x).abs(), (touch.client_y - start.y).abs())
     if max(across, up) < tap_slack { return }
 
@@ -39,6 +45,9 @@ pub view RangeField(stop: Int, on.pick: Int, ...input) {
 
   fn lift(event: TouchEvent) {
     if not event.target_touches.is_empty() { return }
+
+    // A browser keeps a finger's first few moves to itself.
+    steer(event)
     if @finger is :landed(start) and not start.is_page_moving { on.pick(start.stop) }
     @finger = :lifted
   }

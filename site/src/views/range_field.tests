@@ -135,6 +135,15 @@ test "a finger that has begun to scroll sets nothing, wherever it goes next" {
   }
 }
 
+test "a swipe that's too short for the browser to scroll isn't a tap, and a shaky tap is" {
+  tab = open_phone()
+  tab.click("Edit")
+  _ = stroke(tab, barons_wit, 0.98, [(0.0, -12.0)])
+  expect tab.value(barons_wit) == "3"
+  _ = stroke(tab, barons_wit, 0.98, [(0.0, -5.0)])
+  expect tab.value(barons_wit) == "10"
+}
+
 test "a drag that sets off more across than up or down slides, and doesn't scroll" {
   set_time_limit(120s)
   tab = open_phone()
