@@ -2,11 +2,19 @@
 import json
 import test_tabs { BrowserTab, css, open_tab }
 import ./rules/balance { Balance }
-import ./rules/contest { Contest, Contestant, Friend, Glass }
+import ./rules/contest { Contest, Friend }
+import ./rules/helpers { contest_of, lettered }
 import ./rules/invitation { Invitation }
 import ./rules/ranking { Marks }
 import ./rules/samples
 import ./rules/shelf { Shelf }
+
+// Asking for a layout moves a test to Chromium, whose fields have an undo of their own, and whose
+// sliders put a thumb on its nearest step.
+pub fn in_chromium(tab: BrowserTab) -> BrowserTab {
+  _ = tab.bounding_box(css("html"))
+  tab
+}
 
 pub fn weights(tab: BrowserTab) -> List<Text> { tab.texts(css(".weight")) }
 
@@ -46,31 +54,33 @@ pub fn from_menu(tab: BrowserTab, item: Str) {
   tab.click(item)
 }
 
+pub fn delete_contest(tab: BrowserTab) {
+  from_menu(tab, "Delete this contest")
+  tab.click("Delete")
+}
+
 pub fn saved(tab: BrowserTab) -> Shelf {
   json.decode<Shelf>(tab.stored(:unsent, "contests") else panic("nothing is saved"))
 }
 
+// Saves as another tab would, if this one was frozen or hadn't had the news yet.
+pub fn save_unheard(tab: BrowserTab, theirs: Shelf) {
+  tab.store(:unsent, "contests", json.encode(theirs), is_heard: false)
+}
+
+pub const refusal = "Another tab changed this contest first, so your last change wasn't made."
+
 pub fn title(tab: BrowserTab) -> Text { tab.texts(css(".exhibit h2")).join("|") }
 
-pub fn letter(who: Size) -> Text { "ABCDEFGHIJKL"[who..who + 1] }
-
-pub fn open_contest(field: [Marks]) -> BrowserTab {
-  open_named(List.filled_by(field.size, who => (letter(who), field[who])))
+pub fn link_to(show: Contest, at: Balance = balance.even) -> Text {
+  "/#{Invitation { show, at }.packed()}"
 }
+
+pub fn open_link(show: Contest) -> BrowserTab { open_tab(link_to(show)) }
+
+pub fn open_contest(field: [Marks]) -> BrowserTab { open_link(lettered(field)) }
 
 pub fn open_named(entries: [(Text, Marks)]) -> BrowserTab { open_link(contest_of(entries)) }
-
-pub fn contest_of(entries: [(Text, Marks)]) -> Contest {
-  contestants = List.filled_by(entries.size, who => {
-    Contestant { glass: Glass.all[who], name: entries[who].0, likeness: who, marks: entries[who].1 }
-  })
-
-  Contest { title: "", subject: :people, qualities: ["X", "Y", "Z"], contestants }
-}
-
-pub fn open_link(show: Contest) -> BrowserTab {
-  open_tab("/#{Invitation { show, at: balance.even }.packed()}")
-}
 
 pub fn shared_address(tab: BrowserTab) -> Text {
   tab.click("Share")

@@ -38,7 +38,7 @@ test "amounts are told apart at the finest balances" {
   expect chosen(field, [at(1_000_000, 0, 500_000), at(0, 2, 1)]) == [0, 1]
 }
 
-// The model follows the ticket's words, and shares no code with the rules.
+// The model follows README.md's definition of the compromise, and shares no code with the rules.
 data Amount { above: Int, below: Int }
 
 fn exceeds(a: Amount, b: Amount) -> Bool { a.above * b.below > b.above * a.below }

@@ -1,20 +1,13 @@
 import codec
 import json
 import test_tabs { BrowserTab, css, open_blank_tab, open_tab, wait }
-import ../helpers { from_menu, saved, title, weights }
-import ../rules/balance
+import ../helpers { from_menu, link_to, refusal, save_unheard, saved, title, weights }
 import ../rules/contest { Contest }
 import ../rules/editing
-import ../rules/invitation { Invitation }
 import ../rules/samples
 import ../rules/shelf { Shelf }
 
 with test_tabs
-
-// Saves as another tab would, if this one was frozen or hadn't had the news yet.
-fn save_unheard(tab: BrowserTab, theirs: Shelf) {
-  tab.store(:unsent, "contests", json.encode(theirs), is_heard: false)
-}
 
 test "a change goes to the contest on show, though another tab has just opened a different one" {
   (button, name, size) = each(("Remove Lady Quill", "Mine", 8), ("Undo", "The Royal Suitors", 9))
@@ -48,7 +41,7 @@ test "a change is refused, with a message, if another tab has just changed or de
   if change == "Delete" { from_menu(tab, "Delete this contest") }
   tab.click(change)
   expect saved(tab) == theirs and title(tab) == theirs.current().title
-  expect tab.is_visible("Another tab changed this contest first, so your last change wasn't made.")
+  expect tab.is_visible(refusal)
   expect tab.is_disabled("Undo") and tab.is_disabled("Redo")
 }
 
@@ -81,7 +74,7 @@ test "a link that's the first thing opened since that version loses none of them
   earlier.admit(Contest { ..samples.pets, title: "Mine" })
   tab = open_blank_tab()
   tab.store(:local, "contests", json.encode(earlier))
-  tab.visit("/#{Invitation { show: editing.blank, at: balance.even }.packed()}")
+  tab.visit(link_to(editing.blank))
   expect saved(tab).contests == earlier.contests + [editing.blank]
 }
 
@@ -159,7 +152,7 @@ test "the message shows just if the newest save can't be read, whichever version
   last_visit.store(:unsent, "contests", newer.text(), is_heard: false)
   last_visit.store(:local, "contests", earlier.text(), is_heard: false)
   last_visit.close()
-  tab = open_tab(each("/", "/#{Invitation { show: editing.blank, at: balance.even }.packed()}"))
+  tab = open_tab(each("/", link_to(editing.blank)))
   from_menu(tab, "Best in Show")
 
   newest = if newer == :missing { earlier } else { newer }

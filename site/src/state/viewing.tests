@@ -1,19 +1,13 @@
 import json
 import test_tabs { BrowserTab, css, open_tab, wait }
-import ../helpers { from_menu, sitter, title, weights }
+import ../helpers { delete_contest, from_menu, link_to, sitter, title, weights }
 import ../rules/balance { Balance }
-import ../rules/invitation { Invitation }
 import ../rules/samples
 import ../rules/shelf
 
 with test_tabs
 
 fn has_verdict(tab: BrowserTab) -> Bool { tab.count(css(".verdict, .blocker, .chosen")) > 0 }
-
-fn delete_contest(tab: BrowserTab) {
-  from_menu(tab, "Delete this contest")
-  tab.click("Delete")
-}
 
 test "a glide stops where it is when another contest is opened" {
   tab = open_tab("/")
@@ -58,8 +52,7 @@ fn leave(tab: BrowserTab, other: BrowserTab, exit: Exit) {
     :new_contest => tab.click("New contest")
     :deletion => delete_contest(tab)
     :samples => from_menu(tab, "Add the original samples")
-    :link =>
-      tab.visit("/#{Invitation { show: samples.pets, at: Balance { parts: [1, 2, 7] } }.packed()}")
+    :link => tab.visit(link_to(samples.pets, at: Balance { parts: [1, 2, 7] }))
     :other_tab => from_menu(other, "Best in Show")
     :other_tabs_edit => {
       other.click("Edit")

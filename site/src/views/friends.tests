@@ -1,11 +1,9 @@
-import json
 import test_tabs { BrowserTab, css, open_tab, wait }
 import ../helpers {
-  crowned, friend, friends, from_menu, open_link, party, point_at, saved, shared_address, sitter,
-  weights,
+  crowned, drag_to, friend, friends, from_menu, open_link, party, point_at, refusal, save_unheard,
+  saved, shared_address, sitter, weights,
 }
 import ../rules/contest { Contest }
-import ../rules/shelf { Shelf }
 
 with test_tabs
 
@@ -33,9 +31,7 @@ test "a friend keeps the balance that they were added at, and Show goes back to 
   tab.set_frame_rate(5)
   tab.click("Friends")
   for i, (name, top, right) in [("Ann", 70.0, 10.0), ("Bo", 10.0, 20.0), ("Cy", 20.0, 70.0)] {
-    point_at(tab, top, right)
-    tab.pointer_down()
-    tab.pointer_up()
+    drag_to(tab, top, right)
     tab.click("Add a friend")
     field = "Name of friend {i + 1}"
     expect tab.is_focused(field) and tab.attribute(field, "maxlength") == "32"
@@ -172,14 +168,14 @@ test "another tab's change to the friends shows at once, and can't be undone fro
 
 test "if two tabs remove a friend at once, the second is refused, and nobody else goes" {
   tab = open_party()
-  var theirs = json.decode<Shelf>(tab.stored(:unsent, "contests") else panic("nothing is saved"))
+  var theirs = saved(tab)
   var revised = copy party
   revised.friends.remove(0)
   expect theirs.replace(party, revised)
-  tab.store(:unsent, "contests", json.encode(theirs), is_heard: false)
+  save_unheard(tab, theirs)
   tab.click("Remove Ann")
   expect friends(tab) == [bo, cy]
-  expect tab.is_visible("Another tab changed this contest first, so your last change wasn't made.")
+  expect tab.is_visible(refusal)
 }
 
 test "a double click on Remove removes one friend, and presses a second apart remove one each" {

@@ -1,5 +1,6 @@
 import test_tabs { BoundingBox, BrowserTab, css, open_tab, wait }
-import ../helpers { letter, open_named, placard, sitter }
+import ../helpers { open_named, placard, sitter }
+import ../rules/helpers as rule_helpers { letter }
 import ../rules/samples
 
 with test_tabs

@@ -1,22 +1,18 @@
 import test_tabs { BrowserTab, css, open_tab }
-import ../helpers { friend, friends, from_menu, party, saved, title }
+import ../helpers {
+  delete_contest, friend, friends, from_menu, in_chromium, link_to, party, saved, title,
+}
 import ../rules/contest { Contest }
 import ../rules/editing
-import ../rules/invitation { Invitation }
 import ../rules/samples
-import ../rules/balance
 
 with test_tabs
 
-// Asking for a layout moves a test to Chromium, whose own undo is what Ctrl+Z runs.
-fn open_real_fields(room: Str, address: Str = "/") -> BrowserTab {
-  tab = open_tab(address)
-  _ = tab.bounding_box(css("html"))
+fn open_room(room: Str, address: Str = "/") -> BrowserTab {
+  tab = in_chromium(open_tab(address))
   tab.click(room)
   tab
 }
-
-fn link_to(show: Contest) -> Text { "/#{Invitation { show, at: balance.even }.packed()}" }
 
 fn clear(tab: BrowserTab, field: Str) {
   tab.press_in(field, "ctrl+a")
@@ -32,7 +28,7 @@ fn append(tab: BrowserTab, field: Str, text: Str) {
 
 test "Ctrl+Z puts nothing into the contest that's opened next" {
   set_time_limit(120s)
-  tab = open_real_fields("Edit")
+  tab = open_room("Edit")
   field = each("Title", "First quality", "Name of contestant 1")
   clear(tab, field)
   if field == "Title" { append(tab, field, "Ann") }
@@ -50,7 +46,7 @@ test "Ctrl+Z puts nothing into the contest that's opened next" {
 }
 
 test "Ctrl+Z takes back typing, but doesn't double a title that Undo has brought back" {
-  tab = open_real_fields("Edit")
+  tab = open_room("Edit")
   append(tab, "Title", " II")
   tab.press("ctrl+z")
   expect title(tab) == "The Royal Suitors"
@@ -66,7 +62,7 @@ test "Ctrl+Z takes back typing, but doesn't double a title that Undo has brought
 }
 
 test "Ctrl+Z doesn't give a removed friend's name to the next one" {
-  tab = open_real_fields("Friends")
+  tab = open_room("Friends")
   for i, name in ["Ann", "Bo"] {
     tab.click("Add a friend")
     tab.type("Name of friend {i + 1}", name)
@@ -112,10 +108,7 @@ type Upset = menu | deletion | link | other_tab | undo | undo_and_redo | removal
 fn Upset.cause(self, tab: BrowserTab, room: Str) {
   match self {
     :menu => from_menu(tab, "Untitled contest")
-    :deletion => {
-      from_menu(tab, "Delete this contest")
-      tab.click("Delete")
-    }
+    :deletion => delete_contest(tab)
     :link => {
       tab.visit(link_to(nameless))
       tab.click(room)
@@ -136,7 +129,7 @@ fn Upset.cause(self, tab: BrowserTab, room: Str) {
 test "typing is out of the keyboard's reach once its text is replaced, or its field is another's" {
   set_time_limit(5m)
   (room, upset) = (each("Edit", "Friends"), Upset.all[each(0..Upset.all.size)])
-  tab = open_real_fields(room, address: link_to(nameless))
+  tab = open_room(room, address: link_to(nameless))
   tab.visit(link_to(trio))
   tab.click(room)
   fields = text_fields(tab, room)
@@ -158,7 +151,7 @@ test "typing is out of the keyboard's reach once its text is replaced, or its fi
 }
 
 test "typing stays with its friend when Undo brings back the one before" {
-  tab = open_real_fields("Friends", address: link_to(nameless))
+  tab = open_room("Friends", address: link_to(nameless))
   tab.click("Remove Friend 1")
   append(tab, "Name of friend 1", "Bo")
   clear(tab, "Name of friend 1")
@@ -177,7 +170,7 @@ test "typing can still be undone and redone after changes that leave its field a
     ("Friends", "Name of friend 2", ["Remove Cy", "Undo", "Add a friend"]),
   )
 
-  tab = open_real_fields(room, address: link_to(trio))
+  tab = open_room(room, address: link_to(trio))
   before = tab.value(field)
   append(tab, field, "!")
   for button in buttons { tab.click(button) }
@@ -190,7 +183,7 @@ test "typing can still be undone and redone after changes that leave its field a
 }
 
 test "a field keeps the focus through another tab's edit" {
-  tab = open_real_fields("Edit")
+  tab = open_room("Edit")
   other = open_tab("/")
   other.click("Edit")
   tab.focus("Title")

@@ -1,7 +1,6 @@
 import test_tabs { BrowserTab, css, open_tab, wait }
-import ../helpers {
-  crowned, letter, open_contest, open_in_fives, open_named, placard, sitter, weights,
-}
+import ../helpers { crowned, open_contest, open_in_fives, open_named, placard, sitter, weights }
+import ../rules/helpers as rule_helpers { letter }
 import ../rules/ranking { Marks }
 import ../rules/territory
 import ../rules/verdict

@@ -1,8 +1,9 @@
 import test_tabs { BrowserTab, css, open_tab, wait }
 import ../helpers {
-  contest_of, crowned, friend, friends, from_menu, open_link, open_named, party, placard,
-  shared_address, sitter,
+  crowned, friend, friends, from_menu, open_link, open_named, party, placard, shared_address,
+  sitter,
 }
+import ../rules/helpers as rule_helpers { contest_of }
 import ../rules/contest { Contest }
 
 with test_tabs

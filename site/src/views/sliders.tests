@@ -1,10 +1,9 @@
 import test_tabs { BrowserTab, css, open_tab, wait }
 import ../helpers {
-  drag_to, friend, friends, from_menu, open_in_fives, open_link, party, placard, shared_address,
-  sitter, title, weights,
+  drag_to, friend, friends, from_menu, in_chromium, link_to, open_in_fives, open_link, party,
+  placard, shared_address, sitter, title, weights,
 }
 import ../rules/contest { Contest }
-import ../rules/invitation { Invitation }
 
 with test_tabs
 
@@ -147,28 +146,21 @@ test "sliders move in fives, and keep the others' proportion to the end and back
   expect weights(tab) == ["45%", "30%", "25%"]
 }
 
-// Asking for a layout moves a test to Chromium, which puts a thumb on its nearest step by itself.
-fn open_real_sliders() -> BrowserTab {
-  tab = open_in_fives()
-  _ = tab.bounding_box("Weight of Wit")
-  tab
-}
-
 test "from a weight between two fives, an arrow key goes to the next one" {
-  tab = open_real_sliders()
+  tab = in_chromium(open_in_fives())
   for (from, key, to) in [
     (33, "right", 35), (33, "left", 30), (12, "up", 15), (12, "down", 10), (98, "right", 100),
     (2, "left", 0),
   ] {
     at = balance.Balance { parts: [from, 100 - from, 0] }
-    tab.visit("/#{Invitation { show: party, at }.packed()}")
+    tab.visit(link_to(party, at: at))
     tab.press_in("Weight of Wit", key)
     expect weights(tab) == ["{to}%", "{100 - to}%", "0%"]
   }
 }
 
 test "once the box is cleared, a slider shows and moves in whole percentages again" {
-  tab = open_real_sliders()
+  tab = in_chromium(open_in_fives())
   tab.click("Weigh them evenly")
   expect tab.value("Weight of Wit") == "35"
   tab.click("In fives")
@@ -231,8 +223,7 @@ test "in fives, a slider goes to the stop that its thumb is on" {
 
 test "with the box clear, End takes a weight of 99.8% to 100%" {
   at = balance.Balance { parts: [998, 1, 1] }
-  tab = open_tab("/#{Invitation { show: party, at }.packed()}")
-  _ = tab.bounding_box(wit)
+  tab = in_chromium(open_tab(link_to(party, at: at)))
   tab.press_in(wit, "End")
   expect weights(tab) == ["100%", "0%", "0%"]
   tab.click("Weigh them evenly")
@@ -282,7 +273,7 @@ fn Pick.make(self, tab: BrowserTab, slider: Str, tenths: Int, step: Int) -> Int 
 test "every key, click, tap and drag sets the stop that it asks for, from between any two" {
   set_time_limit(5m)
   is_in_fives = each(true, false)
-  tab = open_real_sliders()
+  tab = in_chromium(open_in_fives())
   if not is_in_fives { tab.click("In fives") }
 
   for i, tenths in [3, 997, 983, 337] {
@@ -292,7 +283,7 @@ test "every key, click, tap and drag sets the stop that it asks for, from betwee
     parts[(quality + 1) % 3] = 1000 - tenths - (1000 - tenths) / 3
     at = balance.Balance { parts }
     for pick in Pick.all {
-      tab.visit("/#{Invitation { show: party, at }.packed()}")
+      tab.visit(link_to(party, at: at))
       stop = pick.make(
         tab,
         "Weight of {party.qualities[quality]}",

@@ -1,10 +1,8 @@
-import json
 import test_tabs { BrowserTab, css, open_tab, wait }
-import ../helpers { crowned, from_menu, placard, sitter, title, weights }
+import ../helpers { crowned, from_menu, placard, saved, sitter, title, weights }
 import ../portraits/portrait
 import ../rules/contest { Contest }
 import ../rules/samples
-import ../rules/shelf { Shelf }
 
 with test_tabs
 
@@ -61,17 +59,13 @@ test "setting Pictures to Towns makes every portrait a town, even after a reload
   expect pictures(tab) == paintings(:towns, 9)
 }
 
-fn saved_contests(tab: BrowserTab) -> List<Contest> {
-  json.decode<Shelf>(tab.stored(:unsent, "contests") else panic("nothing is saved")).contests
-}
-
 test "a new title leaves the pets as pets, and all else as it was" {
   tab = open_tab("/")
   from_menu(tab, "Best in Show")
   tab.click("Edit")
   tab.type("Title", "Our pets")
   expect pictures(tab) == paintings(:pets, 8)
-  expect saved_contests(tab)[1] == Contest { ..samples.pets, title: "Our pets" }
+  expect saved(tab).contests[1] == Contest { ..samples.pets, title: "Our pets" }
 }
 
 test "each control makes its own change, and no other" {
@@ -128,7 +122,7 @@ test "each control makes its own change, and no other" {
     }
   }
 
-  expect saved_contests(tab) == expected
+  expect saved(tab).contests == expected
 }
 
 test "a contest that's left blank still reads properly" {

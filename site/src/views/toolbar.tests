@@ -1,5 +1,5 @@
 import test_tabs { css, open_tab, wait }
-import ../helpers { crowned, from_menu, sitter, title }
+import ../helpers { crowned, delete_contest, from_menu, refusal, sitter, title }
 
 with test_tabs
 
@@ -23,8 +23,7 @@ test "a contest is deleted only if that's confirmed, and a sample can be brought
   from_menu(tab, "Delete this contest")
   tab.click("Cancel")
   expect title(tab) == "The Royal Suitors"
-  from_menu(tab, "Delete this contest")
-  tab.click("Delete")
+  delete_contest(tab)
   expect title(tab) == "Best in Show"
   from_menu(tab, "Add the original samples")
   expect title(tab) == "The Royal Suitors"
@@ -45,7 +44,7 @@ test "a deletion is refused, with a message, if another tab changes the contest 
   other.type("Title", "Theirs")
   one.click("Delete")
   expect title(one) == "Theirs"
-  expect one.is_visible("Another tab changed this contest first, so your last change wasn't made.")
+  expect one.is_visible(refusal)
 }
 
 test "saved data that's damaged gives way to the samples" {

@@ -1,12 +1,11 @@
 import random
 import test_tabs { BoundingBox, BrowserTab, css, open_blank_tab, open_tab, wait }
 import ../helpers {
-  drag_to, friend, friends, letter, open_contest, open_in_fives, open_link, party, point_at, spot,
-  weights,
+  drag_to, friend, friends, open_contest, open_in_fives, open_link, party, point_at, spot, weights,
 }
 import ../rules/contest { Contest, Glass }
 import ../rules/territory
-import ../rules/helpers as shapes
+import ../rules/helpers as rule_helpers { covers, letter }
 import ../rules/ranking { Marks }
 
 with test_tabs
@@ -242,7 +241,7 @@ fn tags(tab: BrowserTab, group: Str) -> List<Coat> {
 }
 
 fn Coat.paints(self, point: Point) -> Bool {
-  if @is_filled { return shapes.covers(@shape, point) }
+  if @is_filled { return covers(@shape, point) }
   @shape.edges().any(((from, to)) => {
     steps = from.distance_to(to).ceil().to_int_clamped(1, 500)
     List
