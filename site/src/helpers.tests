@@ -16,6 +16,10 @@ pub fn in_chromium(tab: BrowserTab) -> BrowserTab {
   tab
 }
 
+pub fn attribute_of(tab: BrowserTab, selector: Str, name: Str) -> Text {
+  tab.attribute(css(selector), name) else panic("{selector} has no {name}")
+}
+
 pub fn weights(tab: BrowserTab) -> List<Text> { tab.texts(css(".weight")) }
 
 // Where the balance with these percentages at the top and on the right is, in the window's drawing.

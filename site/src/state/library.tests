@@ -45,6 +45,24 @@ test "a change is refused, with a message, if another tab has just changed or de
   expect tab.is_disabled("Undo") and tab.is_disabled("Redo")
 }
 
+test "if two tabs delete the same contest at once, no other is lost" {
+  (one, other) = (open_tab("/"), open_tab("/"))
+  for tab in [one, other] { from_menu(tab, "Delete this contest") }
+  for tab in [one, other] { tab.click("Delete") }
+  one.click("Contests")
+  expect one.texts(css("[role=menuitemradio]")) == ["Best in Show", "The Finest Town"]
+}
+
+test "a deletion is refused, with a message, if another tab changes the contest during the question" {
+  (one, other) = (open_tab("/"), open_tab("/"))
+  from_menu(one, "Delete this contest")
+  other.click("Edit")
+  other.type("Title", "Theirs")
+  one.click("Delete")
+  expect title(one) == "Theirs"
+  expect one.is_visible(refusal)
+}
+
 test "edits that couldn't be saved are reported, and are saved once there's room" {
   tab = open_tab("/")
   tab.click("Edit")
@@ -102,6 +120,13 @@ test "a save or a link from before there were friends opens with none, and with 
     contestants: [contest.Contestant { glass: :ruby, name: "Rex", likeness: 2, marks: [1, 2, 4] }],
     friends: [],
   }
+}
+
+test "saved data that's damaged gives way to the samples" {
+  tab = open_tab("/")
+  tab.store(each(:unsent, :local), "contests", `{"contests":[],"open":0}`)
+  tab.reload()
+  expect title(tab) == "The Royal Suitors"
 }
 
 const set_aside = "Your saved contests couldn't be read, so they've been set aside."

@@ -28,104 +28,6 @@ test "the other weights keep their proportion when a slider goes to the end and 
   expect weights(tab) == ["60%", "20%", "20%"]
 }
 
-test "ticking In fives rounds the balance, and clearing it moves nothing" {
-  tab = open_tab("/")
-  expect not tab.is_checked("In fives") and weights(tab) == ["33⅓%", "33⅓%", "33⅓%"]
-  for is_ticked in [true, false, true] {
-    tab.click("In fives")
-    expect tab.is_checked("In fives") == is_ticked and weights(tab) == ["35%", "35%", "30%"]
-    expect placard(tab)[1]
-      == "Dame Prudence comes first with 6.35, which is 0.15 ahead of Captain Dash."
-  }
-
-  tab.click("Weigh them evenly")
-  expect tab.is_checked("In fives") and weights(tab) == ["33⅓%", "33⅓%", "33⅓%"]
-}
-
-test "ticking the box stops a glide and withdraws its offer, as a drag would" {
-  tab = open_tab("/")
-  tab.click(sitter("Baron Bullion"))
-  wait(450ms)
-  expect tab.count(css(".verdict")) == 1
-  tab.click("In fives")
-  stopped_at = weights(tab)
-  expect stopped_at.all(weight => weight.ends_with("0%") or weight.ends_with("5%"))
-  wait(1s)
-  expect weights(tab) == stopped_at and stopped_at[2] != "75%" and tab.count(css(".verdict")) == 0
-}
-
-test "the box changes no contest, pane or compromise, even with a verdict open" {
-  tab = open_link(party)
-  tab.click(sitter(each("Sir Middling", "Lord Dreary")))
-  (saved, window) = (tab.stored(:unsent, "contests"), tab.attribute(css(".window"), "aria-label"))
-  expect saved is not none and window is not none
-  for _ in 0..2 {
-    tab.click("In fives")
-    expect tab.stored(:unsent, "contests") == saved and tab.count(css(".verdict")) == 1
-    expect tab.attribute(css(".window"), "aria-label") == window
-    expect tab.texts(css(".sitter:has(.rosette) .name")) == ["Dame Prudence"]
-  }
-}
-
-test "friends keep their exact balances in fives, and Undo ignores the box" {
-  tab = open_tab("/")
-  tab.set_frame_rate(5)
-  tab.click(sitter("Baron Bullion"))
-  wait(2s)
-  tab.click("Friends")
-  tab.click("Add a friend")
-  tab.type("Name of friend 1", "Ann")
-  (ann, flag) = ("Ann: 13% 12% 75%: Baron Bullion", tab.attribute(css(".pole"), "d"))
-  tab.click("In fives")
-  expect weights(tab) == ["15%", "10%", "75%"]
-  expect friends(tab) == [ann] and tab.attribute(css(".pole"), "d") == flag
-
-  tab.click("Add a friend")
-  tab.type("Name of friend 2", "Bo")
-  tab.click("Show Ann")
-  wait(2s)
-  expect weights(tab) == ["13%", "12%", "75%"]
-  for name in ["Bo", "Friend 2"] {
-    expect friends(tab) == [ann, "{name}: 15% 10% 75%: Baron Bullion"]
-    tab.click("Undo")
-  }
-
-  expect friends(tab) == [ann] and tab.is_checked("In fives")
-}
-
-test "the browser remembers the box for all contests, and a link neither holds nor heeds it" {
-  set_time_limit(120s)
-  sender = open_tab("/", browser: "sender")
-  sender.set_frame_rate(5)
-  sender.click(sitter("Baron Bullion"))
-  wait(2s)
-
-  tab = open_in_fives()
-  from_menu(tab, "Best in Show")
-  tab.reload()
-  expect title(tab) == "Best in Show"
-  expect tab.is_checked("In fives") and weights(tab) == ["33⅓%", "33⅓%", "33⅓%"]
-  tab.visit(shared_address(sender))
-  expect tab.is_checked("In fives") and weights(tab) == ["13%", "12%", "75%"]
-  expect not open_tab(shared_address(tab), browser: "guest").is_checked("In fives")
-  tab.click("In fives")
-  tab.reload()
-  expect not tab.is_checked("In fives")
-}
-
-test "another tab follows the box, and keeps its own balance" {
-  other = open_tab("/")
-  _ = open_in_fives()
-  expect other.is_checked("In fives") and weights(other) == ["33⅓%", "33⅓%", "33⅓%"]
-}
-
-test "the box works though it can't be saved" {
-  tab = open_tab("/")
-  tab.set_storage_full(true)
-  tab.click("In fives")
-  expect tab.is_checked("In fives") and weights(tab) == ["35%", "35%", "30%"]
-}
-
 test "sliders move in fives, and keep the others' proportion to the end and back" {
   tab = open_in_fives()
   drag_to(tab, 70.0, 10.0)

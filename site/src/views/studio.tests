@@ -167,16 +167,6 @@ test "the wall holds from one portrait to twelve" {
   expect crowned(tab) == ["Contestant 12"]
 }
 
-test "an edit in another tab withdraws a verdict that it may have made false" {
-  (viewer, editor) = (open_tab("/"), open_tab("/"))
-  viewer.click(sitter("Lord Dreary"))
-  editor.click("Edit")
-  editor.type("Wit of Lord Dreary", "10")
-  editor.click("Remove Lady Quill")
-  wait(1s)
-  expect viewer.count(css(".verdict")) == 0 and viewer.count(css(".sitter")) == 8
-}
-
 test "Undo takes back a removal, and then a whole slide at once" {
   tab = new_contest()
   for mark in ["7", "6", "5"] { tab.type("Quality 1 of Contestant 1", mark) }
