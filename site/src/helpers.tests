@@ -36,6 +36,12 @@ pub fn drag_to(tab: BrowserTab, top: F64, right: F64) {
   tab.pointer_up()
 }
 
+pub fn new_contest() -> BrowserTab {
+  tab = open_tab("/")
+  tab.click("New contest")
+  tab
+}
+
 pub fn open_in_fives() -> BrowserTab {
   tab = open_tab("/")
   tab.set_frame_rate(5)

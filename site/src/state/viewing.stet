@@ -81,9 +81,9 @@ pub fn flatter(who: Size) {
 
 pub fn dismiss() { @latest = none }
 
-// A glide and a verdict last no longer than their contest is open.
-task end_with_contest {
-  restart on library.openings
+// A glide and a verdict are about the contest as it was, so they don't outlast an interruption.
+task end_when_interrupted {
+  restart on library.interruptions
 
   glide.stop()
   dismiss()

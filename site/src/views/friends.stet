@@ -3,11 +3,13 @@ import icons { Icon }
 import ../rules/contest { Friend, max_friends }
 import ../rules/direction { isolated }
 import ../rules/ranking
-import ../state/library { revise }
+import ../state/handovers
+import ../state/history { revise }
+import ../state/library
 import ../state/viewing
 import ./name_field { NameField }
 import ./settlement { Outcome, Settlement }
-import ./studio { UndoButtons }
+import ./undo_buttons { UndoButtons }
 
 // Two presses that are this close together are one double click. Rows are further apart.
 const double_press_ms = 500.0
@@ -40,7 +42,7 @@ pub view FriendsRoom() {
     Window.focus("friend-{@friends.size - 1}")
   }
 
-  <div class="friends" tabindex="-1" on.focusin={library.end_step()}>
+  <div class="friends" tabindex="-1" on.focusin={history.end_step()}>
     <div class="row">
       <button disabled={@friends.size == max_friends} on.click={add_friend()}>
         <Icon name={icons.plus}/>"Add a friend"
@@ -87,7 +89,7 @@ view FriendRow(position: Size, friend: Friend, on.remove: PointerEvent) {
     <span class="position" aria-hidden="true">"{position + 1}"</span>
     <NameField
       name={friend.name}
-      owner={library.friend_ids[position]}
+      handovers={handovers.of_row(position)}
       id="friend-{position}"
       class="name-field"
       aria-label="Name of friend {position + 1}"

@@ -259,6 +259,21 @@ test "presses of any kind that are a second apart remove a friend each" {
   expect friends(tab) == [cy]
 }
 
+test "each quick press puts off the next removal, until there's a pause" {
+  tab = open_party()
+  box = tab.bounding_box("Remove Ann")
+  (x, y) = (box.x + box.width / 2.0, box.y + box.height / 2.0)
+  for _ in 0..4 {
+    Press.click.make(tab, x, y)
+    wait(300ms)
+  }
+
+  expect friends(tab) == [bo, cy]
+  wait(1s)
+  Press.click.make(tab, x, y)
+  expect friends(tab) == [cy]
+}
+
 test "a double click removes one friend though the page shrinks and brings down the row above" {
   set_time_limit(120s)
   tab = open_at_last_friend(1280, 800)

@@ -4,8 +4,8 @@ import browser
 import ../rules/contest { Name }
 import ../state/library
 
-// `owner` has to change if the field comes to be for someone else in the same contest.
-pub view NameField(name: Name, owner: Int = 0, on.rename: Name, ...input) {
+// `handovers` counts the times that the field has passed to someone else in the same contest.
+pub view NameField(name: Name, handovers: Int = 0, on.rename: Name, ...input) {
   var typed = name
   var replacements = 0
   var has_focus = false
@@ -18,7 +18,7 @@ pub view NameField(name: Name, owner: Int = 0, on.rename: Name, ...input) {
   }
 
   <input
-    key={(library.openings, owner, @replacements)}
+    key={(library.interruptions, handovers, @replacements)}
     dir="auto"
     autocomplete="off"
     autofocus={@has_focus}

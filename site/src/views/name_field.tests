@@ -162,6 +162,31 @@ test "typing stays with its friend when Undo brings back the one before" {
   }
 }
 
+test "of friends who are just alike, one keeps their typing unless an earlier one comes or goes" {
+  set_time_limit(120s)
+  (removed, buttons) = (each(1, 3), each(["Undo"], ["Undo", "Redo"]))
+  tab = open_room("Friends", address: link_to(nameless))
+  append(tab, "Name of friend 2", "Bo")
+  clear(tab, "Name of friend 2")
+  tab.click("Remove Friend {removed}")
+  for button in buttons { tab.click(button) }
+  tab.press_in("Name of friend 2", "ctrl+z")
+  expect tab.value("Name of friend 2") == if removed == 3 { "Bo" } else { "" }
+}
+
+test "a new friend's field has only its own typing, in a row that another has left" {
+  tab = open_room("Friends", address: link_to(party))
+  append(tab, "Name of friend 3", "d")
+  tab.click("Remove Ann")
+  tab.click("Add a friend")
+  for (key, name) in [
+    ("ctrl+z", ""), ("D", "D"), ("ctrl+z", ""), ("ctrl+z", ""), ("ctrl+shift+z", "D"),
+  ] {
+    tab.press(key)
+    expect saved(tab).current().friends.map(it => it.name) == ["Bo", "Cyd", name]
+  }
+}
+
 test "typing can still be undone and redone after changes that leave its field alone" {
   set_time_limit(120s)
   (room, field, buttons) = each(

@@ -156,3 +156,21 @@ test "a drag that sets off more across than up or down slides, and doesn't scrol
 
   expect weights(tab) == ["100%", "0%", "0%"] and tab.is_enabled("Undo")
 }
+
+test "a key that pushes a mark against its end changes nothing, and doesn't scroll" {
+  tab = open_phone()
+  tab.click("Edit")
+  tab.type(barons_wit, "0")
+  tab.click("Remove Lord Dreary")
+  tab.click("Undo")
+  for (slider, keys) in [
+    (barons_wit, ["left", "down", "Home", "PageDown"]),
+    ("Fortune of Baron Bullion", ["right", "up", "End", "PageUp"]),
+  ] {
+    tab.focus(slider)
+    before = (everything(tab), tab.bounding_box(slider))
+    for key in keys { tab.press(key) }
+    wait(1s)
+    expect (everything(tab), tab.bounding_box(slider)) == before
+  }
+}

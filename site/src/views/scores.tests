@@ -1,4 +1,5 @@
 import test_tabs { BrowserTab, css, open_tab, wait }
+import ../helpers { open_named, placard, weights }
 
 with test_tabs
 
@@ -21,4 +22,25 @@ test "the table can be sorted by territory" {
   tab.click("Scores")
   tab.click(css("th button", text: "Territory"))
   expect tab.texts(css(".entrant"))[..3] == ["Sir Middling", "Lord Dreary", "Dame Prudence"]
+}
+
+test "no territory sorts before a point, a line and an area, and the placard agrees" {
+  tab = open_named([
+    ("Ada", [8, 2, 5]),
+    ("Ben", [5, 5, 5]),
+    ("Cleo", [2, 8, 5]),
+    ("Dov", [1, 1, 5]),
+    ("Eli", [0, 0, 0]),
+  ])
+  tab.set_frame_rate(5)
+  tab.click("Scores")
+  tab.click(css("th button", text: "Territory"))
+  expect tab.texts(css(".entrant")) == ["Eli", "Dov", "Ben", "Ada", "Cleo"]
+  expect tab.texts(css("tbody tr > :last-child")) == ["None", "A point", "A line", "50.0%", "50.0%"]
+  for (name, offer, glass) in [("Ben", "25% 25% 50%", "thread"), ("Dov", "0% 0% 100%", "bead")] {
+    tab.click("Flatter {name}")
+    wait(2s)
+    expect weights(tab).join(" ") == offer
+    expect placard(tab)[2].ends_with("That's why their glass is only a {glass}.")
+  }
 }

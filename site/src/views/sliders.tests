@@ -28,6 +28,33 @@ test "the other weights keep their proportion when a slider goes to the end and 
   expect weights(tab) == ["60%", "20%", "20%"]
 }
 
+test "in whole percentages, the quality after the one that moved gets more if two are level" {
+  tab = open_tab("/")
+  for (quality, expected) in [
+    ("Wit", "45% 28% 27%"), ("Looks", "27% 45% 28%"), ("Fortune", "28% 27% 45%"),
+  ] {
+    tab.click("Weigh them evenly")
+    tab.type("Weight of {quality}", "45")
+    expect weights(tab).join(" ") == expected
+  }
+}
+
+test "a step out of a corner goes to one quality in whole percentages, and by order in fives" {
+  (tab, expected) = if each(true, false) {
+    (open_tab("/"), ["99% 0% 1%", "1% 99% 0%", "0% 1% 99%"])
+  } else {
+    (open_in_fives(), ["95% 5% 0%", "5% 95% 0%", "5% 0% 95%"])
+  }
+
+  for quality, name in party.qualities {
+    var parts: [balance.Part; 3] = [0; 3]
+    parts[quality] = 1
+    tab.visit(link_to(party, at: balance.Balance { parts }))
+    tab.press_in("Weight of {name}", "left")
+    expect weights(tab).join(" ") == expected[quality]
+  }
+}
+
 test "sliders move in fives, and keep the others' proportion to the end and back" {
   tab = open_in_fives()
   drag_to(tab, 70.0, 10.0)

@@ -4,9 +4,11 @@ import widgets/menus
 import ../portraits/portrait { Portrait }
 import ../rules/contest { Contestant, Subject }
 import ../rules/ranking
-import ../state/library { revise }
+import ../state/history { revise }
+import ../state/library
 import ./name_field { NameField }
 import ./range_field { RangeField }
+import ./undo_buttons { UndoButtons }
 
 pub view Studio() {
   live is_full = library.current.contestants.size == contest.max_contestants
@@ -16,7 +18,7 @@ pub view Studio() {
     if library.current.contestants.last() is some(added) { Window.focus("name-{added.glass.name}") }
   }
 
-  <div class="studio" on.focusin={library.end_step()}>
+  <div class="studio" on.focusin={history.end_step()}>
     <Settings/>
     <ul class="easels" tabindex="-1">
       for sitter in library.current.contestants { <Easel sitter={sitter}/> }
@@ -31,15 +33,6 @@ pub view Studio() {
       <UndoButtons/>
     </div>
   </div>
-}
-
-pub view UndoButtons() {
-  <button class="ghost end" disabled={not library.can_undo} on.click={library.undo_edit()}>
-    <Icon name={icons.undo_2}/>"Undo"
-  </button>
-  <button class="ghost" disabled={not library.can_redo} on.click={library.redo_edit()}>
-    <Icon name={icons.redo_2}/>"Redo"
-  </button>
 }
 
 view Settings() {

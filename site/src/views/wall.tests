@@ -41,6 +41,17 @@ test "a new leader rises to the middle of the top row, and swells" {
   expect ((after.x + after.width / 2.0) - (wall.x + wall.width / 2.0)).abs() < 1.0
 }
 
+test "nine portraits hang in three rows up to 600 pixels, and follow the page's width" {
+  tab = open_tab("/")
+  tab.set_reduced_motion(true)
+  for (width, rows) in [(601, 2), (600, 3), (601, 2)] {
+    tab.resize(width, 800)
+    wait(1s)
+    tops = tab.bounding_boxes(css(".plate")).map(plate => plate.y.to_fixed(0))
+    expect Set.of(tops).size == rows
+  }
+}
+
 const tunbridge = "Royal Tunbridge Wells"
 
 fn open_twelve(name_of: fn(Size) -> Text, width: Int, height: Int) -> BrowserTab {

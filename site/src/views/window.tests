@@ -148,6 +148,24 @@ test "each friend has a flag at their balance, in every tab" {
   expect tab.texts(css(".flag")) == ["1 Bo", "Friend 2"]
 }
 
+test "a flag leaves out its number just if its name already says it" {
+  named = ["Ann", "Friend 2", "   "].map(name => friend(name, [1, 1, 1]))
+  tab = open_link(Contest { ..party, friends: named })
+  expect tab.texts(css(".flag")) == ["1 Ann", "Friend 2", "Friend 3"]
+  tab.click("Friends")
+  tab.click("Remove Ann")
+  expect tab.texts(css(".flag")) == ["1 Friend 2", "Friend 2"]
+}
+
+test "the flags' lettering is larger up to 1100 pixels, and follows the page's width" {
+  tab = open_link(party)
+  for (width, size) in [(1101, 15), (1100, 22), (1101, 15)] {
+    tab.resize(width, 800)
+    wait(100ms)
+    expect attribute_of(tab, ".window", "style").contains("font-size: {size}px")
+  }
+}
+
 test "a drag that begins on a flag moves the balance, and no flag" {
   tab = open_link(party)
   tab.click("Friends")
