@@ -44,7 +44,7 @@ view Page() {
 view Exhibit() {
   <section class="exhibit">
     <header>
-      <h2 dir="auto">{library.current.label()}</h2>
+      <h2 dir="auto">{library.current.label().plain}</h2>
       <tabs.Tabs
         id="rooms"
         aria-label="Views"

@@ -1,8 +1,7 @@
 // What friends are arguing about: three qualities, the contestants with their marks, and the
 // balance that each friend would choose.
-import unicode
 import ./balance { Balance, Quality }
-import ./direction { isolated }
+import ./labels { Label }
 import ./ranking { Marks }
 
 // Each contestant has a color of glass to themselves, which also identifies them.
@@ -39,7 +38,7 @@ pub type Likeness = Int where 0 <= it < likeness_count
 
 pub data Contestant { key glass: Glass, name: Name, likeness: Likeness, marks: Marks }
 
-pub fn Contestant.label(self) -> Text { or_else(@name, "Contestant {Int(@glass) + 1}") }
+pub fn Contestant.label(self) -> Label { Label(@name, "Contestant {Int(@glass) + 1}") }
 
 pub const max_friends = 8
 
@@ -47,7 +46,14 @@ pub const max_friends = 8
 pub data Friend { name: Name, at: Balance }
 pub type Friends = List<Friend> where it.size <= max_friends
 
-pub fn Friend.label(self, position: Size) -> Text { or_else(@name, "Friend {position + 1}") }
+pub fn Friend.label(self, position: Size) -> Label { Label(@name, numbered_friend(position)) }
+
+// Whether their label gives their number, because their name is blank or was typed that way.
+pub fn Friend.goes_by_number(self, position: Size) -> Bool {
+  @label(position).plain == numbered_friend(position)
+}
+
+fn numbered_friend(position: Size) -> Text { "Friend {position + 1}" }
 
 pub data Contest {
   title: Name,
@@ -60,11 +66,13 @@ pub data Contest {
     every earlier in 0..later { contestants[earlier].glass != contestants[later].glass }
   }
 
-pub fn Contest.label(self) -> Text { or_else(@title, "Untitled contest") }
+pub fn Contest.label(self) -> Label { Label(@title, "Untitled contest") }
 
-pub fn Contest.quality(self, quality: Quality) -> Text {
-  or_else(@qualities[quality], "Quality {quality + 1}")
+pub fn Contest.quality(self, quality: Quality) -> Label {
+  Label(@qualities[quality], "Quality {quality + 1}")
 }
+
+pub fn Contest.name(self, who: Size) -> Label { @contestants[who].label() }
 
 pub fn Contest.field(self) -> List<Marks> {
   claim result.size == @contestants.size and result.size <= max_contestants
@@ -80,8 +88,8 @@ pub fn Contest.balances(self) -> List<Balance> {
 }
 
 // Lists some contestants in a sentence, as in "Ada, Bo and Cy".
-pub fn Contest.names(self, which: [Size]) -> Text {
-  listed(which.map(who => isolated(@contestants[who].label())))
+pub fn Contest.isolated_names(self, which: [Size]) -> Text {
+  listed(which.map(who => @name(who).isolated()))
 }
 
 pub fn listed(items: [Text]) -> Text {
@@ -89,11 +97,5 @@ pub fn listed(items: [Text]) -> Text {
   "{items[..items.size - 1].join(", ")} and {items[items.size - 1]}"
 }
 
-// A name is blank while it's being retyped, and may be left that way.
-fn or_else(name: Str, stand_in: Str) -> Text {
-  if unicode.trim(name).is_empty() { stand_in } else { unicode.trim(name) }
-}
-
 expect listed(["Ada"]) == "Ada"
 expect listed(["Ada", "Bo", "Cy"]) == "Ada, Bo and Cy"
-expect or_else(" ", "Nobody") == "Nobody"

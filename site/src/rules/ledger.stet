@@ -31,7 +31,7 @@ pub fn entries(show: Contest, at: Balance) -> List<Entry> {
     (share, share_text) = holding(marks, field)
     Entry {
       who: standing.who,
-      name: show.contestants[standing.who].label(),
+      name: show.name(standing.who).plain,
       first: marks[0],
       second: marks[1],
       third: marks[2],
@@ -73,7 +73,7 @@ pub Concession is fields.Fields
 pub fn concessions(show: Contest) -> List<Concession> {
   compromise.placings(show.field(), show.balances()).map(placing => Concession {
     who: placing.who,
-    name: show.contestants[placing.who].label(),
+    name: show.name(placing.who).plain,
     place: ranking.place_label(placing.place, placing.is_tied),
     amounts: placing.amounts.map(it => Amount {
       text: it.exact(),

@@ -1,6 +1,7 @@
 // The contests that a visitor has, one of which is always open.
 import json { Json }
 import ./contest { Contest }
+import ./labels { Label }
 import ./samples
 
 // Only the methods here can change a shelf, and each says which contests it leaves alone.
@@ -69,19 +70,23 @@ pub fn Shelf.discard(edit self, unwanted: Contest) -> ignorable Bool {
   true
 }
 
-// What the menu calls each contest. A repeated title gets the lowest number, from 2, that doesn't
-// make it read like any other.
-pub fn menu_labels(contests: [Contest]) -> List<Text> {
-  titles = contests.map(show => show.label())
-  var labels = List<Text>()
-  for title in titles {
-    var label = copy title, number = 1
-    while labels.has(label) or (number > 1 and titles.has(label)) {
+// What the menu calls a contest. The suffix is empty, or is a number, as in " (2)".
+pub data MenuLabel { title: Label, suffix: Text }
+
+// A repeated title gets the lowest number, from 2, that doesn't make it read like any other.
+pub fn menu_labels(contests: [Contest]) -> List<MenuLabel> {
+  titles = contests.map(show => show.label().plain)
+  var labels = List<MenuLabel>(), taken = List<Text>()
+  for i, title in titles {
+    var reading = copy title, suffix = "", number = 1
+    while taken.has(reading) or (number > 1 and titles.has(reading)) {
       number += 1
-      label = "{title} ({number})"
+      suffix = " ({number})"
+      reading = title + suffix
     }
 
-    labels.push(label)
+    taken.push(reading)
+    labels.push(MenuLabel { title: contests[i].label(), suffix })
   }
 
   labels

@@ -14,6 +14,7 @@ test "discarding opens the contest before, and never takes the last one" {
 
 fn labels_for(titles: [Str]) -> List<Text> {
   menu_labels(titles.map(title => Contest { ..samples.pets, title }))
+    .map(it => it.title.plain + it.suffix)
 }
 
 test "repeated titles are numbered, all but the first" {

@@ -3,7 +3,6 @@ import ./balance { Balance }
 import ./blend { Blend }
 import ./compromise
 import ./contest { Contest, listed }
-import ./direction { isolated }
 import ./fives
 import ./fraction { Fraction }
 import ./ranking { Marks, Standing }
@@ -23,18 +22,18 @@ fn holders(place: Int, standings: [Standing]) -> List<Size> {
 
 pub fn outcome(show: Contest, at: Balance) -> Text {
   standings = ranking.standings(show.field(), at)
-  (names, score) = (show.names(holders(1, standings)), standings[0].score.exact())
+  (names, score) = (show.isolated_names(holders(1, standings)), standings[0].score.exact())
   if standings[0].is_tied { return "{names} are level for first, on {score}." }
 
   next = standings.get(1) else return "{names} comes first, unopposed."
-  "{names} comes first with {score}, which is {lead(standings[0], next)} ahead of {show.names(holders(2, standings))}."
+  "{names} comes first with {score}, which is {lead(standings[0], next)} ahead of {show.isolated_names(holders(2, standings))}."
 }
 
 fn flattery(show: Contest, who: Size, at: Balance) -> Notice {
-  name = show.names([who])
+  name = show.name(who).isolated()
   is_tied = ranking.standing_of(who, show.field(), at).is_tied
   weights =
-    [0, 1, 2].map(quality => "{isolated(show.quality(quality))} for {at.weight(quality).exact()}%")
+    [0, 1, 2].map(quality => "{show.quality(quality).isolated()} for {at.weight(quality).exact()}%")
   Notice {
     heading: if is_tied { "{name} is second to none" } else { "{name} is plainly the best" },
     body: "Simply count {listed(weights)}. Then {outcome(show, at)}",
@@ -47,7 +46,7 @@ pub fn consolation(show: Contest, who: Size, at: Balance) -> Text? {
   field = show.field()
   if not ranking.standing_of(who, field, at).is_tied { return none }
 
-  tie = "A tie is the best that {show.names([who])} can do."
+  tie = "A tie is the best that {show.name(who).isolated()} can do."
   match territory.corners(field[who], field).size {
     1 => "{tie} That's why their glass is only a bead."
     2 => "{tie} That's why their glass is only a thread."
@@ -59,16 +58,19 @@ pub fn consolation(show: Contest, who: Size, at: Balance) -> Text? {
 pub fn apology(show: Contest, who: Size, at: Balance) -> Text? {
   if fives.is_round(at) { return none }
 
-  "No balance in fives does as well for {show.names([who])}, so these weights aren't rounded."
+  "No balance in fives does as well for {show.name(who).isolated()}, so these weights aren't rounded."
 }
 
 pub fn notice(show: Contest, who: Size, answer: Verdict) -> Notice {
-  heading = "No flattery can help {show.names([who])}"
+  heading = "No flattery can help {show.name(who).isolated()}"
   match answer {
     :flattered(at) => flattery(show, who, at)
     :outclassed(rivals) => {
       have = if rivals.size == 1 { "has" } else { "each have" }
-      Notice { heading, body: "{show.names(rivals)} {have} higher marks for all three qualities." }
+      Notice {
+        heading,
+        body: "{show.isolated_names(rivals)} {have} higher marks for all three qualities.",
+      }
     }
     :outflanked(mixture) => Notice { heading, body: outflanking(show, who, mixture) }
   }
@@ -78,13 +80,13 @@ fn outflanking(show: Contest, who: Size, mixture: Blend) -> Text {
   var recipe = List<Text>()
   for i, parts in mixture.recipe.parts {
     if parts > 0 {
-      recipe.push("{parts.with_noun("part", "parts")} {show.names([mixture.rivals[i]])}")
+      recipe.push("{parts.with_noun("part", "parts")} {show.name(mixture.rivals[i]).isolated()}")
     }
   }
 
   margins = [0, 1, 2].map(quality => {
     blended = mixture.mark(quality, show.field()).exact()
-    "{isolated(show.quality(quality))} ({blended} to {show.contestants[who].marks[quality]})"
+    "{show.quality(quality).isolated()} ({blended} to {show.contestants[who].marks[quality]})"
   })
 
   "A blend of {listed(recipe)} would win on {listed(margins)}, so one of them is always ahead."
@@ -97,16 +99,16 @@ pub fn obstacle(show: Contest, who: Size, answer: Verdict, at: Balance) -> Text 
   best = holders(standings[0].place, standings)
   are = if best.size == 1 { "is" } else { "are" }
   margin = lead(standings[0], ranking.standing_of(who, show.field(), at))
-  here = "Here, {show.names(best)} {are} {margin} ahead."
+  here = "Here, {show.isolated_names(best)} {are} {margin} ahead."
   if answer is :outflanked(_) { "The glass now shows who is in the way. {here}" } else { here }
 }
 
 pub fn remedy(show: Contest, who: Size) -> Text {
   needs = [0, 1, 2].map(quality => {
-    "{verdict.mark_needed(show.field()[who], quality, show.field())} for {isolated(show.quality(quality))}"
+    "{verdict.mark_needed(show.field()[who], quality, show.field())} for {show.quality(quality).isolated()}"
   })
 
-  "To have a chance, {show.names([who])} would need {needs[0]}, {needs[1]} or {needs[2]}."
+  "To have a chance, {show.name(who).isolated()} would need {needs[0]}, {needs[1]} or {needs[2]}."
 }
 
 pub fn challenge(field: [Marks]) -> Text {
@@ -120,7 +122,7 @@ pub fn challenge(field: [Marks]) -> Text {
 
 pub fn settlement(show: Contest) -> Text? {
   best = try compromise.placings(show.field(), show.balances()).first()
-  names = show.names(compromise.chosen(show.field(), show.balances()))
+  names = show.isolated_names(compromise.chosen(show.field(), show.balances()))
   who = if best.is_tied { "a tie between {names}" } else { names }
   most = if best.largest().numerator == 0 {
     "anything"

@@ -1,7 +1,6 @@
 // The balance that each friend would choose.
 import icons { Icon }
 import ../rules/contest { Friend, max_friends }
-import ../rules/direction { isolated }
 import ../rules/ranking
 import ../state/handovers
 import ../state/history { revise }
@@ -77,7 +76,7 @@ pub view FriendsRoom() {
 
 view FriendRow(position: Size, friend: Friend, on.remove: PointerEvent) {
   show = library.current
-  name = friend.label(position)
+  name = friend.label(position).plain
   favorites = ranking.favorites(library.field, friend.at)
 
   fn show_balance() {
@@ -99,13 +98,13 @@ view FriendRow(position: Size, friend: Friend, on.remove: PointerEvent) {
     <p class="leaning">
       for quality in 0..3 {
         <span>
-          "{isolated(show.quality(quality))} "
+          "{show.quality(quality).isolated()} "
           <span class="percent">"{friend.at.weight(quality).exact()}%"</span>
         </span>
       }
       <span class="choice">
         if favorites.size == 1 { "Favorite: " } else { "Favorites: " }
-        <span class="favorites">{show.names(favorites)}</span>
+        <span class="favorites">{show.isolated_names(favorites)}</span>
       </span>
     </p>
     <div class="row actions">

@@ -1,7 +1,6 @@
 // A table of everyone's marks, score and territory.
 import extra/data_table { column }
 import ../portraits/portrait { Portrait }
-import ../rules/direction { isolated }
 import ../rules/ledger { Entry }
 import ../state/library
 import ../state/viewing
@@ -11,9 +10,9 @@ pub view Scores() {
   live columns = [
     column("name", "Contestant"),
     column("place", "Place"),
-    column("first", isolated(library.current.quality(0)), numeric: true),
-    column("second", isolated(library.current.quality(1)), numeric: true),
-    column("third", isolated(library.current.quality(2)), numeric: true),
+    column("first", library.current.quality(0).isolated(), numeric: true),
+    column("second", library.current.quality(1).isolated(), numeric: true),
+    column("third", library.current.quality(2).isolated(), numeric: true),
     column("score", "Score", numeric: true),
     column("share", "Territory", numeric: true),
   ]

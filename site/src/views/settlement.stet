@@ -1,7 +1,6 @@
 // Who the compromise is, and a table of what each friend gives up for each contestant.
 import extra/data_table { Column, column }
 import ../rules/contest { Friend }
-import ../rules/direction { isolated }
 import ../rules/ledger { Amount }
 import ../rules/wording
 import ../state/library
@@ -25,7 +24,7 @@ pub view Settlement() {
 fn friend_columns(friends: [Friend]) -> List<Column> {
   List.filled_by(
     friends.size,
-    i => column("{i}", isolated(friends[i].label(i)), numeric: true, has_data: false),
+    i => column("{i}", friends[i].label(i).isolated(), numeric: true, has_data: false),
   )
 }
 

@@ -48,11 +48,11 @@ view Slider(quality: Quality) {
     }
   }
 
-  <span class="quality" dir="auto">{library.current.quality(quality)}</span>
+  <span class="quality" dir="auto">{library.current.quality(quality).plain}</span>
   <RangeField
     max={whole}
     step={@step}
-    aria-label="Weight of {library.current.quality(quality)}"
+    aria-label="Weight of {library.current.quality(quality).plain}"
     aria-valuetext="{@weight.exact()}%"
     stop={@rounded}
     on.pick={viewing.slide(quality, value)}

@@ -59,7 +59,7 @@ view Settings() {
         "{ordinal} quality"
         <NameField
           name={show.qualities[quality]}
-          placeholder={show.quality(quality)}
+          placeholder={show.quality(quality).plain}
           on.rename={revise(:rename_quality(quality, value))}
         />
       </label>
@@ -74,12 +74,12 @@ view Easel(sitter: Contestant) {
       name={sitter.name}
       id="name-{sitter.glass.name}"
       aria-label="Name of contestant {Int(sitter.glass) + 1}"
-      placeholder={sitter.label()}
+      placeholder={sitter.label().plain}
       on.rename={revise(:rename(sitter.glass, value))}
     />
     <button
       class="ghost icon small"
-      aria-label="Remove {sitter.label()}"
+      aria-label="Remove {sitter.label().plain}"
       disabled={library.current.contestants.size == 1}
       on.click={revise(:remove(sitter.glass))}
     >
@@ -87,10 +87,10 @@ view Easel(sitter: Contestant) {
     </button>
     <div class="marks">
       for quality in 0..3 {
-        <span class="quality" dir="auto">{library.current.quality(quality)}</span>
+        <span class="quality" dir="auto">{library.current.quality(quality).plain}</span>
         <RangeField
           max={ranking.top_mark}
-          aria-label="{library.current.quality(quality)} of {sitter.label()}"
+          aria-label="{library.current.quality(quality).plain} of {sitter.label().plain}"
           stop={sitter.marks[quality]}
           on.pick={revise(:set_mark(sitter.glass, quality, value))}
         />
@@ -103,7 +103,7 @@ view Easel(sitter: Contestant) {
 view LikenessPicker(sitter: Contestant) {
   live subject = library.current.subject
 
-  <menus.Select class="picker" aria-label="Picture of {sitter.label()}">
+  <menus.Select class="picker" aria-label="Picture of {sitter.label().plain}">
     view label() { <Portrait subject={@subject} sitter={sitter}/> }
     <div class="likenesses">
       for likeness in 0..contest.likeness_count {

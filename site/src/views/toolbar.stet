@@ -2,7 +2,6 @@
 import icons { Icon }
 import widgets/dialog
 import widgets/menus
-import ../rules/direction { isolated }
 import ../rules/editing
 import ../rules/samples
 import ../rules/shelf
@@ -20,7 +19,7 @@ action delete_contest() {
   skip if running
 
   unwanted = copy library.current
-  question = "Delete “{isolated(unwanted.label())}”?"
+  question = "Delete “{unwanted.label().isolated()}”?"
   if await dialog.confirm(question, accept: "Delete", is_destructive: true) {
     library.discard(unwanted)
   }
@@ -41,11 +40,10 @@ view ContestMenu() {
 
   <menus.Menu>
     view label() { "Contests" <Icon name={icons.chevron_down}/> }
-    for position, name in shelf.menu_labels(library.contests) key position {
-      title = library.contests[position].label()
+    for position, entry in shelf.menu_labels(library.contests) key position {
       <menus.RadioItem checked={position == library.open} on.click={library.choose(position)}>
-        // A label is its title and perhaps a number. Marks before it would spoil finding it by key.
-        <span><bdi style.display="inline-block">{title}</bdi>{name[title.size..]}</span>
+        // An isolated title can begin with a mark, which would spoil finding it by key.
+        <span><bdi style.display="inline-block">{entry.title.plain}</bdi>{entry.suffix}</span>
       </menus.RadioItem>
     }
     <hr/>

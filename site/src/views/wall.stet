@@ -53,10 +53,10 @@ view Framed(sitter: Contestant, spot: Spot) {
     class.chosen={viewing.finding?.who == standing.who}
     class.blocker={viewing.blockers.has(standing.who)}
     class.first={standing.place == 1}
-    data-name={sitter.label()}
+    data-name={sitter.label().plain}
     style.transform="translate({spot.x}cqw, {spot.base}cqw)"
     style.width="{spot.width}cqw"
-    aria-label="Flatter {sitter.label()}, {standing.label()} with {standing.score.exact()}{honor}"
+    aria-label="Flatter {sitter.label().plain}, {standing.label()} with {standing.score.exact()}{honor}"
     on.click={limelight.flatter(standing.who)}
     on.focus={limelight.follow(standing.who)}
   >
@@ -71,7 +71,7 @@ view Framed(sitter: Contestant, spot: Spot) {
     if is_compromise { <Rosette/> }
     if viewing.blockers.has(standing.who) { <span class="ribbon">"In the way"</span> }
     <span class="plate">
-      <span class="name" dir="auto"><span>{sitter.label()}</span></span>
+      <span class="name" dir="auto"><span>{sitter.label().plain}</span></span>
       <span class="standing">"{standing.label()} · {standing.score.exact()}"</span>
     </span>
   </button>

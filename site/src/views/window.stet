@@ -61,7 +61,7 @@ pub view StainedGlass() {
     class="window"
     viewBox="{origin.x} {origin.y} {extent.x} {extent.y}"
     role="img"
-    aria-label="A triangle of every balance, divided among {library.current.names(@panes.flat_map(pane => pane.owners))}"
+    aria-label="A triangle of every balance, divided among {library.current.isolated_names(@panes.flat_map(pane => pane.owners))}"
     style.font-size="{@lettering.size}px"
     class.held={@dragging_pointer is not none}
     on.pointerdown={grab(event)}
@@ -72,8 +72,8 @@ pub view StainedGlass() {
     <Surround/>
     for i, pane in @panes key i {
       is_lit = ranking.is_first(@shown[i], @shown, viewing.weights)
-      <g class="pane" class.lit={is_lit} data-owners={library.current.names(pane.owners)}>
-        <title>{library.current.names(pane.owners)}</title>
+      <g class="pane" class.lit={is_lit} data-owners={library.current.isolated_names(pane.owners)}>
+        <title>{library.current.isolated_names(pane.owners)}</title>
         if pane.is_sliver() { <Seam pane={pane}/> } else { <Glass pane={pane} is_lit={is_lit}/> }
       </g>
     }
@@ -104,10 +104,12 @@ view Surround() {
   </defs>
   <path class="stone" d="M250,-36 531,451 -31,451Z"/>
   <path class="studs" d="M250,-20 517.3,443 -17.3,443Z"/>
-  <Corners top="-77"><Corner name={library.current.quality(0)}/><Reading quality={0}/></Corners>
+  <Corners top="-77">
+    <Corner name={library.current.quality(0).plain}/><Reading quality={0}/>
+  </Corners>
   <Corners top="455">
-    <Corner name={library.current.quality(1)}/>
-    <Corner name={library.current.quality(2)}/>
+    <Corner name={library.current.quality(1).plain}/>
+    <Corner name={library.current.quality(2).plain}/>
   </Corners>
   <Corners top="485"><Reading quality={1}/><Reading quality={2}/></Corners>
 }
@@ -193,12 +195,12 @@ view Callout(pin: Pin) {
   (foot, joint) = (pin.sign.foot, pin.sign.joint)
 
   <g class="pin">
-    <title>{library.current.names(pin.owners)}</title>
+    <title>{library.current.isolated_names(pin.owners)}</title>
     <line x1={foot.x} y1={foot.y} x2={joint.x} y2={joint.y}/>
     <Lettered sign={pin.sign}>
       for who in pin.owners {
         <span class="tag" dir="auto" style.border-bottom-color={color_of(who)}>
-          {library.current.contestants[who].label()}
+          {library.current.name(who).plain}
         </span>
       }
     </Lettered>
@@ -211,12 +213,11 @@ view Flags(planted: [Sign]) {
     for i, sign in planted key i { <path class="casing" d={pole_of(sign)}/> }
     for i, sign in planted key i { <path class="pole" d={pole_of(sign)}/> }
     for position, friend in library.current.friends key position {
-      name = friend.label(position)
       <Lettered sign={planted[position]}>
         <span class="flag">
           // The number tells apart names that are the same, or are cut short alike.
-          if name != "Friend {position + 1}" { <b>"{position + 1} "</b> }
-          <bdi>{name}</bdi>
+          if not friend.goes_by_number(position) { <b>"{position + 1} "</b> }
+          <bdi>{friend.label(position).plain}</bdi>
         </span>
       </Lettered>
     }

@@ -1,5 +1,17 @@
-// Keeps a name's direction of writing to itself, when it's put among other words. This is only for
-// showing a name, and never for saving or comparing one.
+// How a title or a name is shown. What's saved and shared is just what was typed.
+import unicode
+
+// A label isn't text, so whoever shows one has to choose a shape. `plain` is for an attribute, or
+// an element that has `dir="auto"` or is a <bdi>, and `isolated` is for putting among other words.
+pub type Label { pub readonly plain: Text }
+
+// A name is blank while it's being retyped, and may be left that way.
+pub fn Label.new(name: Str, stand_in: Str) -> Label {
+  Label { plain: if unicode.trim(name).is_empty() { stand_in } else { unicode.trim(name) } }
+}
+
+// This keeps its direction of writing to itself. It's only for showing, and never for comparing.
+pub fn Label.isolated(self) -> Text { enclosed(@plain) }
 
 // These invisible marks enclose text that takes its direction from its own first letter.
 const opening = '\u{2068}'
@@ -21,7 +33,7 @@ fn can_turn_text(c: Char) -> Bool {
 
 // Pasted text can have such marks of its own, so these are paired up. The page runs from left to
 // right, and a name that can only do the same needs nothing.
-pub fn isolated(name: Str) -> Text {
+fn enclosed(name: Str) -> Text {
   if not name.chars.any(can_turn_text) { return name }
 
   var shown = "{opening}", depth = 1
@@ -34,7 +46,8 @@ pub fn isolated(name: Str) -> Text {
   shown + "{closing}".repeat(depth)
 }
 
-expect isolated("Zoë’s 猫 🐈") == "Zoë’s 猫 🐈"
-expect isolated("שכל") == "\u{2068}שכל\u{2069}"
-expect isolated("\u{2069}a\u{2067}b\u{2029}c") == "\u{2068}a\u{2067}b c\u{2069}\u{2069}"
-expect isolated("a\u{2067}b\u{2069}c") == "\u{2068}a\u{2067}b\u{2069}c\u{2069}"
+expect Label(" ", "Nobody").plain == "Nobody"
+expect enclosed("Zoë’s 猫 🐈") == "Zoë’s 猫 🐈"
+expect enclosed("שכל") == "\u{2068}שכל\u{2069}"
+expect enclosed("\u{2069}a\u{2067}b\u{2029}c") == "\u{2068}a\u{2067}b c\u{2069}\u{2069}"
+expect enclosed("a\u{2067}b\u{2069}c") == "\u{2068}a\u{2067}b\u{2069}c\u{2069}"
