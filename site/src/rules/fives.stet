@@ -6,7 +6,7 @@ part proofs/fives
 pub const step = 5
 
 // The balances that are made here count their parts in steps, so those add up to this.
-const steps = whole / step
+pub const steps = whole / step
 
 pub fn is_round(at: Balance) -> Bool {
   claim result == every q in 0..3 { at.weight(q).numerator % (5 * at.weight(q).denominator) == 0 }
@@ -76,19 +76,16 @@ pub fn nearest(at: Balance) -> Balance {
   claim if is_round(at) { result.is_same_point(at) }
   claim never panics
 
-  round = nearest_where(at, _ => true) else panic("there are round balances")
+  round = nearest_among(balance.all_with_total(steps), at) else panic("there are round balances")
   proof a_round_balance_stays(at, round)
   round
 }
 
-// The nearest of the round balances that are allowed, if any are.
-pub fn nearest_where(at: Balance, is_allowed: fn(Balance) -> Bool) -> Balance? {
-  claim if result is some(round) { round.total() == 20 and is_allowed(round) }
-  claim every other: Balance {
-    if other.total() == 20 and is_allowed(other) {
-      result is some(round) and is_preferred(round, other, at)
-    }
-  }
+// The nearest of these round balances, if there are any.
+pub fn nearest_among(choices: [Balance], at: Balance) -> Balance? {
+  proved require every round in choices { round.total() == 20 }
+  claim if result is some(round) { choices.has(round) }
+  claim every other in choices { result is some(round) and is_preferred(round, other, at) }
 
   prove every round: Balance {
     if round.total() == 20 {
@@ -98,7 +95,7 @@ pub fn nearest_where(at: Balance, is_allowed: fn(Balance) -> Bool) -> Balance? {
     if round.total() == 20 { remoteness_is_distance(at, round) }
   }
 
-  closest(aim_at(at), balance.all_with_total(steps).filter(round => is_allowed(round)))
+  closest(aim_at(at), choices)
 }
 
 // Whether the first share is at most half a step over its due, and less than half a step under it.

@@ -30,3 +30,5 @@ pub fn letter(who: Size) -> Text { "ABCDEFGHIJKL"[who..who + 1] }
 pub fn lettered(field: [Marks]) -> Contest {
   contest_of(List.filled_by(field.size, who => (letter(who), field[who])))
 }
+
+pub const specialists: List<Marks> = [[9, 0, 0], [0, 9, 0], [0, 0, 9]]

@@ -146,8 +146,8 @@ pub fn contenders(field: [Marks]) -> List<Size> {
   found
 }
 
-// Whoever is first at two balances is first at any mixture of them, so a territory can be filled in
-// from its corners.
+// Whoever is first at two balances is first everywhere between them, so a territory can be filled
+// in from its corners.
 pub proof fn first_between(
   marks: Marks,
   field: [Marks],

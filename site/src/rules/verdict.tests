@@ -1,7 +1,7 @@
 import random
-import ./helpers { percentages }
-
-const specialists: List<Marks> = [[9, 0, 0], [0, 9, 0], [0, 0, 9]]
+import ./helpers { percentages, specialists }
+import ./ranking { Mark, is_first }
+import ./triangle
 
 fn among_specialists(marks: Marks) -> Verdict { judge(marks, specialists + [marks]) }
 
@@ -51,11 +51,6 @@ test "everyone who is better on all three qualities is named, and nobody who is 
 test "rivals can shut someone out between them" {
   expect among_specialists([3, 3, 2]) is :outflanked(_)
   expect among_specialists([3, 3, 2]).blockers() == [0, 1, 2]
-}
-
-test "the mark that's needed is the least that draws level somewhere" {
-  expect [0, 1, 2].map(quality => mark_needed([1, 2, 3], quality, specialists)) == [4, 5, 6]
-  expect mark_needed([0, 0, 0], 1, [[10, 10, 10]]) == 10
 }
 
 test "a smaller group is passed over if one of them has no territory" {
@@ -111,9 +106,9 @@ test "there's always a verdict in a close contest" (drawn: [(Mark, Mark, Bool); 
 test "there's always a verdict, whatever the size of the contest" {
   set_time_limit(120s)
   var dice = random.new(1)
-  for round in 0..1200 {
+  for trial in 0..1200 {
     var field = List<Marks>()
-    for _ in 0..=round % 12 { field.push([dice.below(11), dice.below(11), dice.below(11)]) }
+    for _ in 0..=trial % 12 { field.push([dice.below(11), dice.below(11), dice.below(11)]) }
     check_verdicts(field)
   }
 }

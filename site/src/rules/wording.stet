@@ -1,4 +1,5 @@
 // The sentences on the placard, and in the Friends tab.
+import ./advice
 import ./balance { Balance }
 import ./blend { Blend }
 import ./compromise
@@ -105,7 +106,7 @@ pub fn obstacle(show: Contest, who: Size, answer: Verdict, at: Balance) -> Text 
 
 pub fn remedy(show: Contest, who: Size) -> Text {
   needs = [0, 1, 2].map(quality => {
-    "{verdict.mark_needed(show.field()[who], quality, show.field())} for {show.quality(quality).isolated()}"
+    "{advice.mark_needed(show.field()[who], quality, show.field())} for {show.quality(quality).isolated()}"
   })
 
   "To have a chance, {show.name(who).isolated()} would need {needs[0]}, {needs[1]} or {needs[2]}."
