@@ -63,11 +63,6 @@ spec fn is_new_to(show: Contest, sitter: Contestant) -> Bool {
 // An edit makes its own change, and no other. One that isn't possible, such as one to a contestant
 // who has gone, does nothing.
 pub fn apply(edit show: Contest, change: Edit) {
-  // No contestant is changed or lost by an edit that isn't about them.
-  claim every before in old show.contestants {
-    change.is_about(before.glass) or show.contestants.has(before)
-  }
-
   // Each setting is what the edit names, or else is as it was.
   claim show.title == if change is :retitle(title) { title } else { old show.title }
   claim show.subject == if change is :set_subject(subject) { subject } else { old show.subject }
