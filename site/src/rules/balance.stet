@@ -53,22 +53,6 @@ pub fn Balance.reduced(self) -> Balance {
   Balance { parts: [a / divisor, b / divisor, c / divisor] }
 }
 
-// Sets one weight. The other two share the rest in whole percentages, as near as they can to the
-// proportion that they had.
-pub fn Balance.with_weight(self, quality: Quality, percent: Percent) -> Balance {
-  claim result.total() == 100 and result.parts[quality] == percent
-
-  (next, last) = ((quality + 1) % 3, (quality + 2) % 3)
-  (others, rest) = (@parts[next] + @parts[last], whole - percent)
-  for_next = if others == 0 { rest / 2 } else { (rest * @parts[next] + others / 2) / others }
-
-  var parts: [Part; 3] = [0; 3]
-  parts[quality] = percent
-  parts[next] = for_next
-  parts[last] = rest - for_next
-  Balance { parts }
-}
-
 // Every balance whose parts add up to `total`.
 pub fn all_with_total(total: Part) -> List<Balance> {
   require total > 0

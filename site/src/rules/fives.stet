@@ -1,5 +1,5 @@
 // Round balances, whose weights are all multiples of 5%.
-import ./balance { Balance, Percent, Quality, max_total, whole }
+import ./balance { Balance, max_total, whole }
 
 part proofs/fives
 
@@ -96,49 +96,4 @@ pub fn nearest_among(choices: [Balance], at: Balance) -> Balance? {
   }
 
   closest(aim_at(at), choices)
-}
-
-// Whether the first share is at most half a step over its due, and less than half a step under it.
-// Two weights of nothing are due the same.
-spec fn is_fair_share(first: Int, second: Int, first_had: Int, second_had: Int) -> Bool {
-  if first_had + second_had == 0 { return second <= first <= second + 1 }
-
-  excess = first * (first_had + second_had) - (first + second) * first_had
-  -(first_had + second_had) < 2 * excess <= first_had + second_had
-}
-
-// Sets one weight, to the nearest step. The other two share the rest as near as they can to the
-// proportion that they had, and the earlier gets more if that's level.
-pub fn with_weight(at: Balance, quality: Quality, percent: Percent) -> Balance {
-  claim result.total() == 20 and is_round(result)
-  claim if percent % 5 == 0 { 5 * result.parts[quality] == percent }
-  claim every earlier in 0..3 {
-    every later in earlier + 1..3 {
-      if earlier != quality and later != quality {
-        is_fair_share(
-          result.parts[earlier],
-          result.parts[later],
-          at.parts[earlier],
-          at.parts[later],
-        )
-      }
-    }
-  }
-
-  claim never panics
-
-  (earlier, later) = (if quality == 0 { 1 } else { 0 }, if quality == 2 { 1 } else { 2 })
-  own = (percent + step / 2) / step
-  (others, rest) = (at.parts[earlier] + at.parts[later], steps - own)
-  for_earlier = if others == 0 {
-    (rest + 1) / 2
-  } else {
-    (rest * at.parts[earlier] + others / 2) / others
-  }
-
-  var parts: [balance.Part; 3] = [0; 3]
-  parts[quality] = own
-  parts[earlier] = for_earlier
-  parts[later] = rest - for_earlier
-  Balance { parts }
 }

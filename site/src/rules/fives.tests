@@ -35,20 +35,3 @@ test "rounding agrees with a plain model" (at: Balance) {
 test "rounding agrees with that model where many are equally close" {
   for at in balance.all_with_total(120) { expect nearest(at) == by_largest_remainder(at) }
 }
-
-fn slid(parts: [balance.Part; 3], quality: Quality, percent: Percent) -> Text {
-  percentages(with_weight(Balance { parts }, quality, percent))
-}
-
-test "the other two weights share the rest in fives, near their proportion" {
-  expect slid([70, 20, 10], 0, 65) == "65, 25, 10"
-  expect slid([50, 25, 25], 2, 30) == "45, 25, 30"
-  expect slid([13, 12, 75], 1, 50) == "5, 50, 45"
-}
-
-test "the earlier quality gets more if two shares are as near, whichever slider moved" {
-  expect [0, 1, 2].map(quality => slid([1, 1, 1], quality, 45))
-    == ["45, 30, 25", "30, 45, 25", "30, 25, 45"]
-  expect slid([10, 60, 30], 1, 90) == "5, 90, 5"
-  expect slid([0, 100, 0], 1, 95) == "5, 95, 0"
-}

@@ -5,6 +5,7 @@ import ../rules/contest { Contest }
 import ../rules/fives
 import ../rules/polygon { Point }
 import ../rules/ranking
+import ../rules/slider { Stops }
 import ../rules/triangle
 import ../rules/verdict { Verdict, judge, judge_in_fives }
 import ./library
@@ -18,6 +19,7 @@ pub live standings = ranking.standings(library.field, @weights)
 // This is saved apart from the contests, so it's in no link and no history.
 live fives_choice = storage.slot("in-fives", false)
 pub live is_in_fives = @fives_choice.value
+pub live stops: Stops = if @is_in_fives { :fives } else { :ones }
 
 // The slider that moved last, and the balance from before it did. Working from that balance keeps
 // the other two weights in proportion, even after they've been squeezed to nothing.
@@ -55,13 +57,9 @@ pub fn drag_to(point: Point) {
 
 pub fn slide(quality: Quality, percent: Percent) {
   start = if @sliding is some((moved, before)) and moved == quality { before } else { @weights }
-  target = if @is_in_fives {
-    fives.with_weight(start, quality, percent)
-  } else {
-    start.with_weight(quality, percent)
-  }
+  target = slider.with_weight(start, quality, percent, @stops)
 
-  // A press that moves nothing leaves an offer open.
+  // If this leaves the balance just where it was, an offer stays open.
   if target.reduced() == @weights.reduced() and not @is_gliding { return }
   move_to(target)
   @sliding = (quality, start)

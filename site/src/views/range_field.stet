@@ -1,6 +1,8 @@
-// The slider for a mark or a weight. A browser moves a thumb as soon as a finger lands, so this
-// holds that back until it's clear that the finger isn't scrolling.
+// The slider for a mark or a weight. It differs from a browser's own in two ways. A finger sets
+// nothing until it's clear that it isn't scrolling, and the stop that the thumb is on can be
+// picked.
 import browser
+import ../rules/slider { Thumb }
 
 // How far a finger goes, in pixels, before it counts as moving.
 const tap_slack = 10.0
@@ -12,7 +14,7 @@ type Finger = lifted | landed(Landing) | sliding | scrolling
 
 fn touch_event(handle: EventHandle) -> TouchEvent? { browser.event_of(handle)?.as<TouchEvent>() }
 
-pub view RangeField(stop: Int, on.pick: Int, ...input) {
+pub view RangeField(thumb: Thumb, on.pick: Int, ...input) {
   var finger = Finger.lifted
 
   fn land(event: TouchEvent) {
@@ -27,7 +29,7 @@ pub view RangeField(stop: Int, on.pick: Int, ...input) {
       id: touch.identifier,
       x: touch.client_x,
       y: touch.client_y,
-      stop,
+      stop: thumb.stop,
       is_page_moving,
     })
   }
@@ -62,12 +64,20 @@ pub view RangeField(stop: Int, on.pick: Int, ...input) {
 
   <input
     type="range"
-    min="0"
     style.touch-action="pan-y pinch-zoom"
-    value={stop}
+    min="0"
+    max={thumb.top}
+    step={thumb.step}
+    value={thumb.stop}
     on.input={hear(value)}
-    // A browser reports no press that leaves the thumb where it is.
-    on.mousedown={if event.button == 0 { on.pick(stop) }}
+    // A browser reports only a thumb that moves, but a weight can be a little off its stop.
+    on.mousedown={if event.button == 0 { on.pick(thumb.stop) }}
+    on.keydown={
+      if thumb.is_picked_by(event.key) {
+        event.prevent_default()
+        on.pick(thumb.stop)
+      }
+    }
     on.touchstart={land(touch_event(event.handle) else return)}
     on.touchmove={steer(touch_event(event.handle) else return)}
     on.touchend={lift(touch_event(event.handle) else return)}

@@ -4,6 +4,7 @@ import ../helpers {
   placard, shared_address, sitter, title, weights,
 }
 import ../rules/contest { Contest }
+import ../rules/slider { with_weight }
 
 with test_tabs
 
@@ -219,12 +220,7 @@ test "every key, click, tap and drag sets the stop that it asks for, from betwee
         tenths,
         if is_in_fives { 5 } else { 1 },
       )
-      expected = if is_in_fives {
-        fives.with_weight(at, quality, stop)
-      } else {
-        at.with_weight(quality, stop)
-      }
-
+      expected = with_weight(at, quality, stop, if is_in_fives { :fives } else { :ones })
       expect (pick, weights(tab)) == (pick, [0, 1, 2].map(it => "{expected.weight(it).exact()}%"))
     }
   }

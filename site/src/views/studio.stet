@@ -4,6 +4,7 @@ import widgets/menus
 import ../portraits/portrait { Portrait }
 import ../rules/contest { Contestant, Subject }
 import ../rules/ranking
+import ../rules/slider { Thumb }
 import ../state/history { revise }
 import ../state/library
 import ./name_field { NameField }
@@ -89,9 +90,8 @@ view Easel(sitter: Contestant) {
       for quality in 0..3 {
         <span class="quality" dir="auto">{library.current.quality(quality).plain}</span>
         <RangeField
-          max={ranking.top_mark}
+          thumb={Thumb { stop: sitter.marks[quality], top: ranking.top_mark }}
           aria-label="{library.current.quality(quality).plain} of {sitter.label().plain}"
-          stop={sitter.marks[quality]}
           on.pick={revise(:set_mark(sitter.glass, quality, value))}
         />
         <span class="mark">"{sitter.marks[quality]}"</span>
