@@ -16,7 +16,7 @@ pub fn Pane.is_sliver(self) -> Bool { @shape.clearance() < 4.0 }
 
 // A sliver is drawn this wide, as a bead or a thread, with a pale rim on each side.
 pub fn Pane.seam_width(self) -> F64 {
-  if @shape.points.size == 1 { 20.0 } else { 8.0 }
+  if @shape.form() == :point { 20.0 } else { 8.0 }
 }
 
 pub const seam_rim = 2.0
@@ -74,7 +74,7 @@ fn panes(field: [Marks]) -> List<Pane> {
 
   owners_of
     .map((corners, owners) => Pane { owners, shape: triangle.outline(corners) })
-    .sorted_by(pane => (pane.is_sliver(), -min(pane.shape.points.size, 3)))
+    .sorted_by(pane => (pane.is_sliver(), -Int(pane.shape.form())))
 }
 
 // The panes that there would be if only these contestants took part.

@@ -3,6 +3,7 @@ import fields
 import ./balance { Balance }
 import ./compromise
 import ./contest { Contest }
+import ./polygon { Form }
 import ./ranking { Marks }
 import ./territory
 import ./triangle
@@ -18,17 +19,17 @@ pub data Entry {
   place_text: Text,
   score: F64,
   score_text: Text,
-  share: F64,
-  share_text: Text,
+  territory_rank: Int,
+  territory_text: Text,
 }
 
 pub Entry is fields.Fields
 
 pub fn entries(show: Contest, at: Balance) -> List<Entry> {
   field = show.field()
+  holdings = field.map(marks => holding(marks, field))
   ranking.standings(field, at).map(standing => {
-    marks = field[standing.who]
-    (share, share_text) = holding(marks, field)
+    (marks, held) = (field[standing.who], holdings[standing.who])
     Entry {
       who: standing.who,
       name: show.name(standing.who).plain,
@@ -39,29 +40,40 @@ pub fn entries(show: Contest, at: Balance) -> List<Entry> {
       place_text: standing.label(),
       score: standing.score.to_float(),
       score_text: standing.score.exact(),
-      share,
-      share_text,
+      territory_rank: holdings.count(other => other.is_less_than(held)),
+      territory_text: held.text(),
     }
   })
 }
 
-// The size of a territory, as a number to sort by and in words.
-fn holding(marks: Marks, field: [Marks]) -> (F64, Text) {
+// The size of a territory. Only an area has any share of the triangle.
+data Holding { form: Form, share: F64 }
+
+fn holding(marks: Marks, field: [Marks]) -> Holding {
   corners = territory.corners(marks, field)
-  match corners.size {
-    0 => (-2.0, "None")
-    1 => (-1.0, "A point")
-    2 => (0.0, "A line")
-    else => {
-      share = triangle.share(triangle.outline(corners))
-      (share, if share < 0.1 { "Under 0.1%" } else { "{share.to_fixed(1)}%" })
-    }
+  form = polygon.form_with(corners.size)
+  Holding {
+    form,
+    share: if form == :area { triangle.share(triangle.outline(corners)) } else { 0.0 },
   }
 }
 
-expect holding([5, 1, 1], [[5, 2, 2]]).1 == "A point"
-expect holding([5, 2, 1], [[5, 2, 2]]).1 == "A line"
-expect holding([1, 0, 0], [[0, 1, 1]]).1 == "25.0%"
+fn Holding.is_less_than(self, other: Holding) -> Bool {
+  if @form == other.form { @share < other.share } else { Int(@form) < Int(other.form) }
+}
+
+fn Holding.text(self) -> Text {
+  match @form {
+    :nothing => "None"
+    :point => "A point"
+    :line => "A line"
+    :area => if @share < 0.1 { "Under 0.1%" } else { "{@share.to_fixed(1)}%" }
+  }
+}
+
+expect holding([5, 1, 1], [[5, 2, 2]]).text() == "A point"
+expect holding([5, 2, 1], [[5, 2, 2]]).text() == "A line"
+expect holding([1, 0, 0], [[0, 1, 1]]).text() == "25.0%"
 
 pub data Amount { text: Text, is_largest: Bool }
 

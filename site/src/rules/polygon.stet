@@ -5,6 +5,16 @@ pub Point is vector
 
 pub fn Point.distance_to(self, other: Point) -> F64 { (@x - other.x).hypot(@y - other.y) }
 
+// What a convex shape comes to, in order of size.
+pub type Form = nothing | point | line | area
+
+pub table form_with(corner_count: Size) -> Form {
+  0    => :nothing
+  1    => :point
+  2    => :line
+  else => :area
+}
+
 pub type Polygon { pub readonly points: List<Point> }
 
 // The corners may be in any order.
@@ -23,8 +33,9 @@ fn triangle_area(a: Point, b: Point, c: Point) -> F64 {
   ((b.x - a.x) * (c.y - a.y) - (c.x - a.x) * (b.y - a.y)).abs() / 2.0
 }
 
-// One corner is just a point, and two are just a line.
-pub fn Polygon.has_area(self) -> Bool { @points.size >= 3 }
+pub fn Polygon.form(self) -> Form { form_with(@points.size) }
+
+pub fn Polygon.has_area(self) -> Bool { @form() == :area }
 
 pub fn Polygon.edges(self) -> List<(Point, Point)> {
   List.filled_by(@points.size, i => (@points[i], @points[(i + 1) % @points.size]))

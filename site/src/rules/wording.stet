@@ -6,6 +6,7 @@ import ./compromise
 import ./contest { Contest, listed }
 import ./fives
 import ./fraction { Fraction }
+import ./polygon
 import ./ranking { Marks, Standing }
 import ./territory
 import ./verdict { Verdict }
@@ -41,17 +42,16 @@ fn flattery(show: Contest, who: Size, at: Balance) -> Notice {
   }
 }
 
-// Explains an offer that's only a tie. A territory with one corner is a point, and with two, a
-// line.
+// Explains an offer that's only a tie.
 pub fn consolation(show: Contest, who: Size, at: Balance) -> Text? {
   field = show.field()
   if not ranking.standing_of(who, field, at).is_tied { return none }
 
   tie = "A tie is the best that {show.name(who).isolated()} can do."
-  match territory.corners(field[who], field).size {
-    1 => "{tie} That's why their glass is only a bead."
-    2 => "{tie} That's why their glass is only a thread."
-    else => tie
+  match polygon.form_with(territory.corners(field[who], field).size) {
+    :point => "{tie} That's why their glass is only a bead."
+    :line => "{tie} That's why their glass is only a thread."
+    :nothing | :area => tie
   }
 }
 

@@ -14,7 +14,7 @@ pub view Scores() {
     column("second", library.current.quality(1).isolated(), numeric: true),
     column("third", library.current.quality(2).isolated(), numeric: true),
     column("score", "Score", numeric: true),
-    column("share", "Territory", numeric: true),
+    column("territory_rank", "Territory", numeric: true),
   ]
   live entries = ledger.entries(library.current, viewing.weights)
   live table = data_table.table(@entries, entry => "{entry.who}", @columns, default_sort: "place")
@@ -25,7 +25,7 @@ pub view Scores() {
         "name" => <Entrant entry={entry}/>
         "place" => "{entry.place_text}"
         "score" => <strong>{entry.score_text}</strong>
-        "share" => "{entry.share_text}"
+        "territory_rank" => "{entry.territory_text}"
         else => "{@table.cell_text(entry, field)}"
       }
     }
