@@ -6,34 +6,19 @@ import ../state/handovers
 import ../state/history { revise }
 import ../state/library
 import ../state/viewing
+import ./double_press
 import ./name_field { NameField }
 import ./settlement { Outcome, Settlement }
 import ./undo_buttons { UndoButtons }
 
-// Two presses that are this close together are one double click. Rows are further apart.
-const double_press_ms = 500.0
-const double_press_pixels = 44.0
-
-// A press of "Remove", and how many friends it left. A key's press is at the top of the window.
-data Removal { at_ms: F64, y: F64, friends_left: Size }
-
 pub view FriendsRoom() {
   live friends = library.current.friends
-  var last_removal: Removal? = none
+  var last_removal: double_press.Press? = none
 
-  // Another friend's button takes the place of this one, under the rest of a double click.
-  fn remove_friend(position: Size, press: PointerEvent) {
-    is_repeat = @last_removal is some(last)
-      and last.friends_left == @friends.size
-      and press.time_stamp - last.at_ms < double_press_ms
-      and (press.client_y - last.y).abs() < double_press_pixels
-
+  fn remove_friend(position: Size, event: PointerEvent) {
+    is_repeat = @last_removal is some(last) and last.is_repeated_by(event, @friends.size)
     if not is_repeat { revise(:friends(:remove(position))) }
-    @last_removal = Removal {
-      at_ms: press.time_stamp,
-      y: press.client_y,
-      friends_left: @friends.size,
-    }
+    @last_removal = double_press.Press(event, @friends.size)
   }
 
   fn add_friend() {

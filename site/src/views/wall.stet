@@ -4,15 +4,12 @@ import ../rules/contest { Contestant }
 import ../rules/hanging { Spot }
 import ../rules/ranking { Standing }
 import ../state/library
+import ../state/screen
 import ../state/viewing
 import ./limelight
 
 // Every frame is laid out at this width and then scaled, which is much cheaper to animate.
 const frame_width = 20.0
-
-fn wall_for_screen() -> hanging.Wall {
-  if Window.matches_media("(max-width: 600px)") { :narrow } else { :wide }
-}
 
 fn mood_of(standing: Standing) -> Mood {
   if standing.place == 1 { return :beaming }
@@ -22,15 +19,7 @@ fn mood_of(standing: Standing) -> Mood {
 }
 
 pub view PortraitWall() {
-  var wall = wall_for_screen()
-  live hung = hanging.hang(viewing.standings, @wall)
-
-  task follow_screen {
-    loop {
-      await Window.wait_for(["resize"])
-      @wall = wall_for_screen()
-    }
-  }
+  live hung = hanging.hang(viewing.standings, screen.wall)
 
   <div class="wall" class.blaming={not viewing.blockers.is_empty()}>
     // The elements keep their order and only their styles change, so CSS can glide them about.

@@ -5,9 +5,10 @@ import ../rules/flags
 import ../rules/glazing { Pane, Pin }
 import ../rules/polygon { Point, Polygon }
 import ../rules/ranking
-import ../rules/signs { Lettering, Sign }
+import ../rules/signs { Sign }
 import ../rules/triangle
 import ../state/library
+import ../state/screen
 import ../state/viewing
 
 // The drawing is larger than the triangle, to leave room for its frame and its labels.
@@ -20,25 +21,13 @@ fn path_of(shape: Polygon) -> Text {
 
 fn color_of(who: Size) -> Literal { library.current.contestants[who].glass.color }
 
-fn lettering_for_screen() -> Lettering {
-  if Window.matches_media("(max-width: 1100px)") { :large } else { :fine }
-}
-
 pub view StainedGlass() {
   live panes = glazing.window(viewing.finding?.verdict, library.field)
   live shown = @panes.map(pane => library.field[pane.owners[0]])
-  var lettering = lettering_for_screen()
-  live pins = glazing.pins(@panes, @lettering)
+  live pins = glazing.pins(@panes, screen.lettering)
   live balances = library.current.balances()
-  live planted = flags.plant(@balances, @panes, @pins, @lettering)
+  live planted = flags.plant(@balances, @panes, @pins, screen.lettering)
   var dragging_pointer: Int? = none
-
-  task follow_screen {
-    loop {
-      await Window.wait_for(["resize"])
-      @lettering = lettering_for_screen()
-    }
-  }
 
   fn follow(event: PointerEvent) {
     if @dragging_pointer != event.id { return }
@@ -62,7 +51,7 @@ pub view StainedGlass() {
     viewBox="{origin.x} {origin.y} {extent.x} {extent.y}"
     role="img"
     aria-label="A triangle of every balance, divided among {library.current.isolated_names(@panes.flat_map(pane => pane.owners))}"
-    style.font-size="{@lettering.size}px"
+    style.font-size="{screen.lettering.size}px"
     class.held={@dragging_pointer is not none}
     on.pointerdown={grab(event)}
     on.pointermove={follow(event)}
