@@ -74,6 +74,8 @@ pub fn Contest.quality(self, quality: Quality) -> Label {
 
 pub fn Contest.name(self, who: Size) -> Label { @contestants[who].label() }
 
+pub fn Contest.color(self, who: Size) -> Literal { @contestants[who].glass.color }
+
 pub fn Contest.field(self) -> List<Marks> {
   claim result.size == @contestants.size and result.size <= max_contestants
   claim every who, contestant in @contestants { result[who] == contestant.marks }

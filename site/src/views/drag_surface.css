@@ -1,0 +1,2 @@
+.surface { user-select: none; touch-action: none; cursor: grab }
+.surface.held { cursor: grabbing }
