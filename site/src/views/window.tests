@@ -3,7 +3,6 @@ import ../helpers {
   attribute_of, drag_to, friend, friends, open_contest, open_in_fives, open_link, party, point_at,
   spot, weights,
 }
-import ../rules/contest { Contest, Glass }
 
 with test_tabs
 
